@@ -1,0 +1,3 @@
+# The Giant Pumpkin Season
+
+An idle growing contest, served as JSON over HTTP. SPEC.md describes it.

@@ -1,0 +1,19 @@
+// These tests break each rule in `State.rules` on purpose. The routes never do, so nothing else
+// would notice if a rule were weakened or removed.
+
+// Returns the rule that stops `user_id` from making this edit, or "" if it's allowed.
+fn broken_rule(before: State, user_id: Str, make_edit: fn(edit State)) -> Text {
+  var after = copy before, tx = saved_state.fake_tx(user_id, Moment.epoch())
+  make_edit(edit after)
+  saved_state.run_rules(before, after, edit tx)
+  if tx.broken_rule is some(broken) { "{broken.text()}" } else { "" }
+}
+
+fn winter() -> Season {
+  Season { name: "Winter", starts_at: Moment.epoch(), day_seconds: 60 }
+}
+
+test "only a steward opens a season" {
+  expect broken_rule(State {}, "ann", state => state.seasons.insert("s", winter()))
+    == "only a steward opens a season"
+}
