@@ -1,5 +1,5 @@
 // These tests run the real server on a simulated network, disk and clock.
-import server/scenarios { TestClient, anonymous, as_user, day, wait }
+import server/scenarios { TestClient, anonymous, as_user, day, kill, start, wait }
 
 fn with_server(scenario: fn()) {
   steward = ["STEWARD_NAME=steward", "STEWARD_PASSWORD=steward password"]
@@ -14,6 +14,14 @@ fn log_in(name: Str) -> TestClient {
   as_user(name)
     .with_login(anonymous().post("/login", "name={name}&password={name}+password", :form))
 }
+
+// Returns the path of a new season whose days last a minute.
+fn open_season() -> Text {
+  id = log_in("steward").post("/seasons", `{"name":"Winter","day_seconds":60}`).text_at("id")
+  "/seasons/{id}"
+}
+
+fn today(season: Str) -> Int { anonymous().get(season).int_at("today") }
 
 test "only a steward opens a season, whose show is 120 days after its start" with scenarios {
   with_server(() => {
@@ -36,6 +44,31 @@ test "a season needs a name, a day's length and a start that make sense" with sc
     ] {
       expect steward.post("/seasons", body).status() == 400
     }
+  })
+}
+
+test "anyone can follow a season's days and weather" with scenarios {
+  with_server(() => {
+    season = open_season()
+    expect today(season) == 1
+    wait(130s)
+    expect anonymous().get("/seasons").int_at("seasons.0.today") == 3
+    expect anonymous().get(season).int_at("forecast.0.day") == 3
+    expect anonymous().get("{season}/weather").int_at("days.size") == 5
+    expect anonymous().get("/seasons/nonesuch").status() == 404
+  })
+}
+
+test "the days that an outage missed aren't worked out in a burst" with scenarios {
+  with_server(() => {
+    season = open_season()
+    kill()
+    wait(10m)
+    start([])
+    wait(10s)
+    expect today(season) == 2
+    wait(30s)
+    expect today(season) == 3
   })
 }
 

@@ -1,19 +1,37 @@
 // The routes for opening a season and following it.
 import error
+import format
 import json { Json }
-import server/http { Created, Reply, Request, Response, Staff }
+import server/http { Anyone, Created, Reply, Request, Response, Staff }
 import server/verbs { Verbs }
-import ./season { DaySeconds, Name, Season }
+import ./season { Day, DaySeconds, Name, Season }
 import ./state { database }
+import ./weather { Weather }
 
-pub fn add_routes(edit router: http.Router<Text>) { router.write("POST /seasons", open) }
+pub fn add_routes(edit router: http.Router<Text>) {
+  router.write("POST /seasons", open)
+  router.read("GET /seasons", list)
+  router.read("GET /seasons/:id", show)
+  router.read("GET /seasons/:id/weather", show_weather)
+}
 
+data DatedWeather is Json { day: Int, weather: format.Flat<Weather> }
+
+fn dated_weather(season: Season) -> List<DatedWeather> {
+  known = season.known_weather()
+  List.filled_by(known.size, at => DatedWeather { day: at + 1, weather: format.Flat(known[at]) })
+}
+
+// `today` and `day_ends_at` are left out once the show has been held.
 data SeasonView is Json {
   id: Text,
   name: Text,
   starts_at: Moment,
   day_seconds: Int,
+  today: Day?,
+  day_ends_at: Moment?,
   show_at: Moment,
+  forecast: List<DatedWeather>,
 }
 
 fn view(id: Str, season: Season) -> SeasonView {
@@ -22,8 +40,35 @@ fn view(id: Str, season: Season) -> SeasonView {
     name: season.name,
     starts_at: season.starts_at,
     day_seconds: season.day_seconds,
+    today: season.today(),
+    day_ends_at: if season.is_over() { none } else { season.day_ends_at },
     show_at: season.show_at(),
+    forecast: dated_weather(season).filter(dated => dated.day > season.days_done),
   }
+}
+
+type PageSize = Int where 1 <= it <= 200
+data Wanted is http.Query { from: Text = "", limit: PageSize = 50 }
+data SeasonsView is Json { seasons: List<SeasonView>, next: Text? }
+
+fn list(_: Anyone, request: Request, wanted: Wanted) -> SeasonsView {
+  database.read(request, state => {
+    newest_first = state.seasons.all().reversed()
+    page = newest_first.page(wanted.from, wanted.limit, (id, season) => view(id, season))
+    SeasonsView { seasons: page.items, next: page.next }
+  })
+}
+
+fn show(_: Anyone, request: Request, id: Str) -> SeasonView {
+  database.read(request, state => view(id, error.found(state.seasons.get(id))))
+}
+
+data WeatherView is Json { days: List<DatedWeather> }
+
+fn show_weather(_: Anyone, request: Request, id: Str) -> WeatherView {
+  database.read(request, state => {
+    WeatherView { days: dated_weather(error.found(state.seasons.get(id))) }
+  })
 }
 
 data NewSeason is Json { name: Name, starts_at: Moment? = none, day_seconds: DaySeconds = 86_400 }
@@ -38,7 +83,7 @@ fn open(caller: Staff<Text>, request: Request, new: NewSeason) -> Response {
     }
 
     id = tx.new_id()
-    season = Season { name: new.name, starts_at, day_seconds: new.day_seconds }
+    season = Season(new.name, starts_at, new.day_seconds, seed: Random.below(Int.max_value()))
     state.seasons.insert(id, season)
     Created(view(id, season)).respond()
   })

@@ -3,7 +3,18 @@ import server/saved_state { Tx }
 import server/store
 import ./season { Season }
 
-pub type State { pub seasons: store.Table<Text, Season> = store.Table() }
+pub data SeasonIndexes { day_ends: store.Due }
+
+pub SeasonIndexes is store.Indexes<Text, Season> {
+  fn add_keys(edit self, _id: Text, season: Season) {
+    if not season.is_over() { @day_ends.add(season.day_ends_at) }
+  }
+}
+
+pub type State {
+  pub seasons: store.Table<Text, Season, store.InMemory, SeasonIndexes> = store.Table(),
+}
+
 pub State is store.Tables
 
 pub const database = saved_state.Database<State>.new()
@@ -26,5 +37,14 @@ pub State is saved_state.Stored {
     })
 
     tx.guard_rule("only a steward opens a season", opened_by_steward)
+
+    one_day_at_a_time = seasons.all_changes(before.seasons, (_, was, now) => match (was, now) {
+      (some(earlier), some(later)) =>
+        later.days_done == earlier.days_done + 1 and tx.now >= earlier.day_ends_at
+      (none, some(opened)) => opened.days_done == 0
+      (_, none) => false
+    })
+
+    tx.guard_rule("a season goes a day at a time, and never early", one_day_at_a_time)
   }
 }

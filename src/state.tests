@@ -9,11 +9,30 @@ fn broken_rule(before: State, user_id: Str, make_edit: fn(edit State)) -> Text {
   if tx.broken_rule is some(broken) { "{broken.text()}" } else { "" }
 }
 
-fn winter() -> Season {
-  Season { name: "Winter", starts_at: Moment.epoch(), day_seconds: 60 }
+// Its first day ends at the moment when these tests make their changes.
+fn winter() -> Season { Season("Winter", Moment.epoch() - 60s, 60, seed: 1) }
+
+fn with_season() -> State {
+  var state = State {}
+  state.seasons.insert("s", winter())
+  state
+}
+
+fn skip_day(edit state: State) {
+  _ = state.seasons.update("s", season => { _ = season.end_day(Moment.epoch()) })
 }
 
 test "only a steward opens a season" {
   expect broken_rule(State {}, "ann", state => state.seasons.insert("s", winter()))
     == "only a steward opens a season"
+}
+
+test "a season goes a day at a time, and never early" {
+  rule = "a season goes a day at a time, and never early"
+  var before = with_season()
+  expect broken_rule(before, "", state => skip_day(edit state)) == ""
+  expect broken_rule(before, "", state => for _ in 0..2 { skip_day(edit state) }) == rule
+  expect broken_rule(before, "", state => state.seasons.remove("s")) == rule
+  skip_day(edit before)
+  expect broken_rule(before, "", state => skip_day(edit state)) == rule
 }
