@@ -1,0 +1,74 @@
+// One fruit: how it swells, and the strain on its skin. It has no weight here, since only the
+// show's scales know that.
+import server/store
+import ./climate { Climate }
+import ./season { Day }
+import ./sugar { Mg }
+import ./weather { Percent }
+
+pub const warning_strain = 60
+const splitting_strain = 100
+
+// It's a flower until it's this many days old.
+pub const setting_age = 6
+
+pub type Fate = sound | split(Day) | removed
+
+pub type Fruit {
+  pub readonly fate: Fate = :sound,
+  pub readonly age: Size = 0,
+  pub readonly sugar: Mg = 0,  // all that it has been fed
+  pub readonly millilitres: Size = 0,
+  pub readonly strain: Percent = 0,
+  tan: Size = 0,  // the strong sun that it has had, which hardens the skin
+}
+
+pub Fruit is store.Row, Equal
+
+pub fn Fruit.flower() -> Fruit { Fruit {} }
+
+pub fn Fruit.has_set(self) -> Bool { @age >= setting_age }
+
+// The diary has a warning for each day that ends like this.
+pub fn Fruit.is_strained(self) -> Bool { @fate is :sound and @strain >= warning_strain }
+
+pub fn Fruit.remove(edit self) {
+  claim @fate is :removed and @sugar == old @sugar
+
+  @fate = :removed
+}
+
+// The sugar that it could use today. That grows with its size, and tails off as it ripens.
+pub fn Fruit.demand(self, climate: Climate) -> Mg {
+  if @fate is not :sound or not @has_set() { return 0 }
+  vigour = (175 - 2 * @age).clamp(15, 100)
+  min(8_000 + @sugar / 4, 15_000 * vigour) * climate.comfort() / 100
+}
+
+// How many millilitres the skin can stretch to hold in a day without strain.
+fn Fruit.give(self) -> Size { max(19_000 - 3 * @tan - 50 * @age, 6_000) }
+
+// Lives one day on this much sugar. Wet soil makes the same sugar swell it more.
+pub fn Fruit.grow(edit self, fed: Mg, climate: Climate, day: Day) {
+  proved require fed == 0 or @fate is :sound
+  claim @sugar == old @sugar + fed
+  claim if @fate != old @fate { @fate == :split(day) and (old self).is_strained() }
+  claim if old @fate is not :sound { self == old self }
+
+  if @fate is not :sound { return }
+  swelling = fed * (1_200 + 16 * climate.soil) / 100_000
+  strain = @strain * 2 / 3 + max(swelling - @give(), 0) * 100 / @give()
+
+  // A skin that had no warning yesterday holds for today, however hard it's pushed.
+  if strain >= splitting_strain and @is_strained() { @fate = :split(day) }
+  @strain = min(strain, splitting_strain)
+  @sugar += fed
+  @millilitres += swelling
+  @tan += max(climate.light - 50, 0)
+  @age += 1
+}
+
+// The way round it, to the nearest centimetre. It's squat, so a litre is 42 cm round.
+pub fn Fruit.tape_cm(self) -> Size {
+  (4.2 * F64(@millilitres).cbrt()).round().to_int() else panic("a cube root is small")
+}
