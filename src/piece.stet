@@ -1,0 +1,124 @@
+// A stretch of vine whose joints are all connected. Sugar and water move only inside a piece:
+// nothing here can see another one.
+import ./climate { Climate }
+import ./joint { Joint, best_leaf }
+import ./ledger { Ledger }
+import ./season { Day }
+import ./spot { Spot }
+import ./sugar { Bid }
+import ./weather { Percent }
+
+// The joints are in the order that they grew.
+pub data Piece { joints: List<Joint> }
+
+// The joint that's nearest to the crown.
+pub fn Piece.top(self) -> Spot { @joints[0].spot }
+
+pub fn Piece.stored(self) -> Int { @joints.sum(joint => joint.stored) }
+
+pub spec fn Piece.built(self) -> Int { @joints.sum(joint => joint.built()) }
+
+// Whether all of it lies on one side of each cut.
+pub spec fn Piece.crosses_none(self, cuts: [Spot]) -> Bool {
+  every cut in cuts {
+    @joints.all(joint => joint.spot.is_beyond(cut))
+      or @joints.all(joint => not joint.spot.is_beyond(cut))
+  }
+}
+
+// Whether `ledger` is a true account of the day that turned `before` into `after`: all that was
+// spent had been made or stored, and all that grew was paid for.
+pub spec fn accounts_for(ledger: Ledger, before: Piece, after: Piece) -> Bool {
+  ledger.spent() + after.joints.sum(joint => joint.stored)
+      == ledger.made + before.joints.sum(joint => joint.stored)
+    and after.built() == before.built() + ledger.growth()
+    and ledger.made <= best_leaf * before.joints.size
+}
+
+// Returns the part on each side of a new cut, or just this piece if the cut is elsewhere.
+pub fn Piece.divided_at(self, cut: Spot) -> List<Piece> {
+  claim result.sum(part => part.joints.sum(joint => joint.stored)) == stored(@joints)
+  claim result.sum(part => part.built()) == @built()
+  claim every part in result {
+    part.crosses_none([cut]) and every joint in part.joints { @joints.has(joint) }
+  }
+
+  near = @joints.filter(joint => not joint.spot.is_beyond(cut))
+  far = @joints.filter(joint => joint.spot.is_beyond(cut))
+  if near.is_empty() or far.is_empty() { return [self] }
+  [Piece { joints: near }, Piece { joints: far }]
+}
+
+// How much of the water that its leaves want its roots can find.
+pub fn Piece.water(self, climate: Climate) -> Percent {
+  supply = @joints.sum(joint => joint.water_supply()) * climate.uptake()
+  min(supply / max(@joints.size * climate.thirst(), 1), 100)
+}
+
+pub fn Piece.grow(edit self, climate: Climate, day: Day, cuts: [Spot]) -> Ledger {
+  claim accounts_for(result, old self, self)
+  claim if (old self).crosses_none(cuts) { @crosses_none(cuts) }
+
+  water = @water(climate)
+  var ledger = Ledger {}
+  bids = make_sugar(edit @joints, climate, water, edit ledger)
+  spend_sugar(edit @joints, sugar.share(bids), climate, day, edit ledger)
+  @sprout(cuts)
+  ledger
+}
+
+spec fn stored(joints: [Joint]) -> Int { joints.sum(joint => joint.stored) }
+
+spec fn built(joints: [Joint]) -> Int { joints.sum(joint => joint.built()) }
+
+spec fn same_spots(a: [Joint], b: [Joint]) -> Bool {
+  a.size == b.size and every at in 0..a.size { a[at].spot == b[at].spot }
+}
+
+fn make_sugar(
+  edit joints: [Joint],
+  climate: Climate,
+  water: Percent,
+  edit ledger: Ledger,
+) -> List<Bid> {
+  proved require ledger == Ledger {}
+  claim same_spots(joints, old joints) and built(joints) == built(old joints)
+  claim stored(joints) + ledger.upkeep == stored(old joints) + ledger.made and ledger.growth() == 0
+  claim ledger.made <= best_leaf * joints.size
+  claim result.size == joints.size and every at, bid in result { bid.offer <= joints[at].stored }
+
+  var bids = List<Bid>()
+  for edit joint in joints { bids.push(joint.make_sugar(climate, water, edit ledger)) }
+  bids
+}
+
+fn spend_sugar(
+  edit joints: [Joint],
+  shares: sugar.Shares,
+  climate: Climate,
+  day: Day,
+  edit ledger: Ledger,
+) {
+  proved require shares.gave.size == joints.size and shares.got.size == joints.size
+  proved require every at, joint in joints { shares.gave[at] <= joint.stored }
+  claim same_spots(joints, old joints)
+  claim ledger.made == old ledger.made and ledger.upkeep == old ledger.upkeep
+  claim stored(joints) + ledger.growth()
+    == stored(old joints) + (old ledger).growth() + shares.got.sum() - shares.gave.sum()
+  claim built(joints) - built(old joints) == ledger.growth() - (old ledger).growth()
+
+  for at in 0..joints.size {
+    joints[at].grow(shares.gave[at], shares.got[at], climate, day, edit ledger)
+  }
+}
+
+fn Piece.sprout(edit self, cuts: [Spot]) {
+  claim stored(@joints) == stored(old @joints) and built(@joints) == built(old @joints)
+  claim if (old self).crosses_none(cuts) { @crosses_none(cuts) }
+
+  for at in 0..@joints.size {
+    sprouts = @joints[at].sprout()
+    if sprouts.any(new => cuts.has(new.spot)) { panic("only a joint that has grown can be cut") }
+    @joints.append(sprouts)
+  }
+}

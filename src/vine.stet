@@ -1,0 +1,93 @@
+// A whole vine, which each cut divides into one more piece.
+import server/store
+import ./climate { Climate }
+import ./fruit { Fruit }
+import ./joint { Hitch, Joint, Tending }
+import ./ledger { Ledger }
+import ./piece { Piece, accounts_for }
+import ./season { Day }
+import ./spot { Spot, crown }
+
+// A cut is named by the joint that its stem led into.
+pub type Vine { pub readonly pieces: List<Piece>, pub readonly cuts: List<Spot> }
+  // No piece has joints on both sides of a cut.
+  // allow(slow-guard): A vine has at most 76 joints.
+  claim every piece in @pieces { piece.crosses_none(@cuts) }
+
+pub Vine is store.Row, Equal
+
+pub fn Vine.seedling() -> Vine {
+  Vine { pieces: [Piece { joints: [Joint.seedling()] }], cuts: [] }
+}
+
+// Lives one day, and returns each piece's accounts. They balance piece by piece, so no sugar has
+// crossed a cut.
+pub fn Vine.grow(edit self, climate: Climate, day: Day) -> List<Ledger> {
+  claim result.size == @pieces.size and @pieces.size == (old @pieces).size and @cuts == old @cuts
+  claim every at, ledger in result { accounts_for(ledger, (old @pieces)[at], @pieces[at]) }
+
+  var ledgers = List<Ledger>()
+  for edit piece in @pieces { ledgers.push(piece.grow(climate, day, @cuts)) }
+  ledgers
+}
+
+spec fn stored(pieces: [Piece]) -> Int {
+  pieces.sum(piece => piece.joints.sum(joint => joint.stored))
+}
+
+spec fn built(pieces: [Piece]) -> Int { pieces.sum(piece => piece.built()) }
+
+pub spec fn Vine.stored(self) -> Int { stored(@pieces) }
+
+pub spec fn Vine.built(self) -> Int { built(@pieces) }
+
+// Returns the position of the piece that has this joint, and the joint's position in it.
+fn Vine.find(self, spot: Spot) -> (Size, Size)? {
+  claim if result is some((i, j)) {
+    i < @pieces.size and j < @pieces[i].joints.size and @pieces[i].joints[j].spot == spot
+  }
+
+  for i, piece in @pieces {
+    if piece.joints.find_where(joint => joint.spot == spot) is some(j) { return (i, j) }
+  }
+
+  none
+}
+
+pub fn Vine.tend(edit self, spot: Spot, job: Tending) -> Hitch? {
+  claim @stored() == (old self).stored() and @built() == (old self).built() and @cuts == old @cuts
+
+  (i, j) = @find(spot) else return :no_such_joint
+  @pieces[i].joints[j].tend(job)
+}
+
+// Cuts the stem that leads into `spot`. What's beyond it lives on, if it has roots of its own.
+pub fn Vine.cut(edit self, spot: Spot) -> Hitch? {
+  claim @cuts == if result is none { old @cuts + [spot] } else { old @cuts }
+  claim @stored() == (old self).stored() and @built() == (old self).built()
+
+  if @find(spot) is none { return :no_such_joint }
+  if spot == crown or @cuts.has(spot) { return :no_stem }
+  var pieces = List<Piece>()
+  for at, piece in @pieces {
+    invariant stored(pieces) == stored(@pieces[..at]) and built(pieces) == built(@pieces[..at])
+
+    pieces.append(piece.divided_at(spot))
+  }
+
+  @pieces = pieces
+  @cuts.push(spot)
+  none
+}
+
+// Every joint, from the crown outward.
+pub fn Vine.joints(self) -> List<Joint> {
+  @pieces.flat_map(piece => piece.joints).sorted_by(joint => (joint.spot.main, joint.spot.side))
+}
+
+pub data PlacedFruit { at: Spot, fruit: Fruit }
+
+// Every fruit and flower that it has had, from the crown outward.
+pub fn Vine.fruit(self) -> List<PlacedFruit> {
+  @joints().filter_map(joint => PlacedFruit { at: joint.spot, fruit: try joint.fruit })
+}
