@@ -6,8 +6,11 @@ import ./season { Day }
 import ./sugar { Mg }
 import ./weather { Percent }
 
-pub const warning_strain = 60
+pub const warning_strain = 50
 const splitting_strain = 100
+
+// Strain builds by at most this much a day, so it can't jump from unwarned to split.
+const fastest_rise = 20
 
 // It's a flower until it's this many days old.
 pub const setting_age = 6
@@ -46,7 +49,7 @@ pub fn Fruit.demand(self, climate: Climate) -> Mg {
 }
 
 // How many millilitres the skin can stretch to hold in a day without strain.
-fn Fruit.give(self) -> Size { max(19_000 - 3 * @tan - 50 * @age, 6_000) }
+fn Fruit.give(self) -> Size { max(22_000 - 3 * @tan - 60 * @age, 8_000) }
 
 // Lives one day on this much sugar. Wet soil makes the same sugar swell it more.
 pub fn Fruit.grow(edit self, fed: Mg, climate: Climate, day: Day) {
@@ -57,10 +60,9 @@ pub fn Fruit.grow(edit self, fed: Mg, climate: Climate, day: Day) {
 
   if @fate is not :sound { return }
   swelling = fed * (1_200 + 16 * climate.soil) / 100_000
-  strain = @strain * 2 / 3 + max(swelling - @give(), 0) * 100 / @give()
-
-  // A skin that had no warning yesterday holds for today, however hard it's pushed.
-  if strain >= splitting_strain and @is_strained() { @fate = :split(day) }
+  percent_too_fast = max(swelling - @give(), 0) * 100 / @give()
+  strain = min(@strain * 3 / 4 + percent_too_fast, @strain + fastest_rise)
+  if strain >= splitting_strain { @fate = :split(day) }
   @strain = min(strain, splitting_strain)
   @sugar += fed
   @millilitres += swelling

@@ -15,25 +15,28 @@ test "steady growth leaves no strain" {
   expect fruit.strain == 0 and fruit.millilitres == 180_000 + 20 * 14_000
 }
 
-test "however fast it swells, it's warned on one day and splits no sooner than the next" {
-  var fruit = grown()
-  fruit.grow(100_000_000, mild, 1)
-  expect fruit.is_strained()
-  fruit.grow(1_500_000, mild, 2)
-  expect fruit.fate == :split(2) and fruit.demand(mild) == 0
+test "however fast it swells, it has two days of warnings before it splits" {
+  var fruit = Fruit { ..grown(), strain: warning_strain - 1 }
+  for day in 1..=2 {
+    fruit.grow(100_000_000, mild, day)
+    expect fruit.is_strained()
+  }
+
+  fruit.grow(1_500_000, mild, 3)
+  expect fruit.fate == :split(3) and fruit.demand(mild) == 0
 }
 
 test "easing off after the worst warning saves it" {
-  var fruit = Fruit { ..grown(), strain: 100 }
-  for day in 1..=2 { fruit.grow(700_000, mild, day) }
+  var fruit = Fruit { ..grown(), strain: 99 }
+  for day in 1..=3 { fruit.grow(700_000, mild, day) }
   expect fruit.fate is :sound and not fruit.is_strained()
 }
 
 test "wet soil and a tanned skin each add to the strain" {
   var plain = grown(), wet = grown(), tanned = Fruit { ..grown(), tan: 1_000 }
-  plain.grow(1_000_000, mild, 1)
-  wet.grow(1_000_000, Climate { ..mild, soil: 90 }, 1)
-  tanned.grow(1_000_000, mild, 1)
+  plain.grow(1_050_000, mild, 1)
+  wet.grow(1_050_000, Climate { ..mild, soil: 90 }, 1)
+  tanned.grow(1_050_000, mild, 1)
   expect 0 < plain.strain < min(wet.strain, tanned.strain)
 }
 

@@ -1,0 +1,104 @@
+// A plant in its plot, and one day of its life.
+import server/store
+import ./climate { Care, Climate, waterlogged_above }
+import ./diary { Event, Page, PieceDay, Tape }
+import ./fruit { setting_age }
+import ./joint { Hitch }
+import ./order { Order }
+import ./season { Day }
+import ./vine { PlacedFruit, Vine }
+import ./weather { Percent, Weather }
+
+const wilting_below = 60
+
+pub type Plant { pub readonly vine: Vine, pub readonly care: Care, pub readonly soil: Percent }
+
+pub Plant is store.Row, Equal
+
+pub fn Plant.seedling() -> Plant { Plant { vine: Vine.seedling(), care: Care {}, soil: 55 } }
+
+// Carries out the morning's orders, lives the day, and returns its page of the diary.
+pub fn Plant.live(edit self, day: Day, weather: Weather, orders: [Order]) -> Page {
+  claim result.pieces.sum(piece => piece.sugar_mg.spent()) + @vine.stored()
+    == result.pieces.sum(piece => piece.sugar_mg.made) + (old @vine).stored()
+  claim @vine.built() == (old @vine).built() + result.pieces.sum(piece => piece.sugar_mg.growth())
+
+  var events = @carry_out_all(orders)
+  today = climate.of(weather, @care, @soil)
+  @soil = today.soil
+  pieces = grow(edit @vine, today, day)
+
+  if @soil > waterlogged_above { events.push(:waterlogged) }
+  for piece in pieces {
+    if piece.water_percent < wilting_below { events.push(:wilting(piece.top)) }
+  }
+
+  events.append(@vine.fruit().filter_map(placed => fruit_news(placed, day)))
+  Page { weather, care: @care, soil: @soil, pieces, tapes: @tapes(), events }
+}
+
+fn Plant.carry_out_all(edit self, orders: [Order]) -> List<Event> {
+  claim @vine.stored() == (old @vine).stored() and @vine.built() == (old @vine).built()
+
+  var events = List<Event>()
+  for order in orders {
+    events.push(
+      if @carry_out(order) is some(hitch) { :skipped(order, hitch) } else { :done(order) }
+    )
+  }
+
+  events
+}
+
+fn Plant.carry_out(edit self, order: Order) -> Hitch? {
+  match order {
+    :water(watering) => @care.water_litres = watering.litres
+    :shade(shading) => @care.shade_percent = shading.percent
+    :pinch(place) => return @vine.tend(place.at, :pinch)
+    :bury(place) => return @vine.tend(place.at, :bury)
+    :remove(place) => return @vine.tend(place.at, :remove)
+    :cut(place) => return @vine.cut(place.at)
+  }
+
+  none
+}
+
+fn grow(edit vine: Vine, today: Climate, day: Day) -> List<PieceDay> {
+  claim result.sum(piece => piece.sugar_mg.spent()) + vine.stored()
+    == result.sum(piece => piece.sugar_mg.made) + (old vine).stored()
+  claim vine.built() == (old vine).built() + result.sum(piece => piece.sugar_mg.growth())
+
+  water = vine.pieces.map(piece => piece.water(today))
+  ledgers = vine.grow(today, day)
+  var days = List<PieceDay>()
+  for at, piece in vine.pieces {
+    days.push(PieceDay {
+      top: piece.top(),
+      water_percent: water[at],
+      sugar_mg: ledgers[at],
+      stored_mg: piece.stored(),
+    })
+  }
+
+  days
+}
+
+fn fruit_news(placed: PlacedFruit, day: Day) -> Event? {
+  claim if placed.fruit.is_strained() { result == :strain_warning(placed.at) }
+
+  PlacedFruit { at, fruit } = placed
+  if fruit.is_strained() { return :strain_warning(at) }
+  if fruit.fate == :split(day) { return :split(at) }
+  if fruit.fate is :sound and fruit.age == setting_age { :fruit_set(at) } else { none }
+}
+
+// The fruit that could go to the show, as things stand.
+pub fn Plant.sound_fruit(self) -> List<PlacedFruit> {
+  @vine.fruit().filter(placed => placed.fruit.fate is :sound and placed.fruit.millilitres > 0)
+}
+
+pub fn Plant.tapes(self) -> List<Tape> {
+  @sound_fruit().map(placed => {
+    Tape { at: placed.at, tape_cm: placed.fruit.tape_cm(), strain: placed.fruit.strain }
+  })
+}

@@ -1,0 +1,109 @@
+import ./order { Place, Shading, Watering }
+import ./spot { Spot }
+
+fn at(name: Str) -> Spot { Spot.read(name) else panic("that's a joint") }
+
+fn water(litres: climate.Litres) -> Order { :water(Watering { litres }) }
+
+fn shade(percent: climate.Shade) -> Order { :shade(Shading { percent }) }
+
+// Some ways to play. All but the idle grower keep just the fruit at m9, pinch the tips at the edge
+// of the plot, and bury the main vine.
+type Grower = idle | greedy | wary | careful
+
+fn orders_of(grower: Grower, plant: Plant, forecast: Weather) -> List<Order> {
+  is_warned = plant.tapes().any(tape => tape.strain >= fruit.warning_strain)
+  match grower {
+    :idle => []
+    :greedy => tidy_up(plant) + [water(70)]
+    :wary if is_warned => tidy_up(plant) + [water(0), shade(80)]
+    :wary => tidy_up(plant) + [water(70), shade(0)]
+    :careful if is_warned => tidy_up(plant) + [water(0), shade(50)]
+    :careful => {
+      litres = ((65 - plant.soil * 4 / 5 - forecast.rain_mm) * 5).clamp(0, 100)
+      tidy_up(plant) + [water(litres), shade(if forecast.celsius > 27 { 40 } else { 0 })]
+    }
+  }
+}
+
+fn tidy_up(plant: Plant) -> List<Order> {
+  var orders = List<Order>()
+  for joint in plant.vine.joints() {
+    if joint.spot == at("m9") { continue }
+    place = Place { at: joint.spot }
+    if joint.is_overrunning() { orders.push(:pinch(place)) }
+    if joint.fruit?.fate == :sound { orders.push(:remove(place)) }
+    if joint.spot.side == 0 and not joint.is_rooted { orders.push(:bury(place)) }
+  }
+
+  orders
+}
+
+fn play(grower: Grower, seed: Int) -> List<Page> {
+  var plant = Plant.seedling(), pages = List<Page>()
+  for days_done, forecast in weather.invent(seed, 120) {
+    pages.push(plant.live(days_done + 1, forecast, orders_of(grower, plant, forecast)))
+  }
+
+  pages
+}
+
+fn final_tape(grower: Grower, seed: Int) -> Int {
+  play(grower, seed)[119].tapes.map(tape => tape.tape_cm).max() else 0
+}
+
+test "care pays, and greed splits the fruit" {
+  seed = each(1, 2, 3)
+  expect final_tape(:greedy, seed) == 0
+  expect 150 < final_tape(:idle, seed) < 250
+  expect 380 < final_tape(:wary, seed) < final_tape(:careful, seed) < 450
+}
+
+test "a grower who heeds each warning at once keeps their fruit" (seed: u32) {
+  expect final_tape(:wary, seed) > 0
+}
+
+test "the diary tells of a fruit's setting and its split once each, with warnings between" {
+  pages = play(:greedy, 1)
+  expect pages.count(page => page.events.has(:fruit_set(at("m9")))) == 1
+  expect pages.count(page => page.events.has(:split(at("m9")))) == 1
+  split = pages.find_where(page => page.events.has(:split(at("m9")))) else panic("it split")
+  expect pages[split - 2].warns_of(at("m9")) and pages[split - 1].warns_of(at("m9"))
+}
+
+const fair = Weather { sky: :fair, sun_percent: 75, celsius: 24, rain_mm: 0 }
+
+test "orders are carried out in turn, and the diary says why one couldn't be" {
+  var plant = Plant.seedling()
+  pinch: Order = :pinch(Place { at: at("m0") })
+  page = plant.live(1, fair, [water(10), pinch, pinch, water(20)])
+  expect page.events == [:done(water(10)), :done(pinch), :skipped(pinch, :no_tip), :done(water(20))]
+  expect page.events[2].describe() == "Couldn't pinch the tip at m0: there's no growing tip there."
+  expect plant.live(2, fair, []).care.water_litres == 20
+}
+
+test "the diary mentions drought and flood" {
+  var dry = Plant.seedling(), wet = Plant.seedling()
+  for day in 1..20 {
+    _ = (dry.live(day, fair, [water(0)]), wet.live(day, fair, [water(100)]))
+  }
+
+  expect dry.live(20, fair, []).events.has(:wilting(at("m0")))
+  expect wet.live(20, Weather { ..fair, rain_mm: 10 }, []).events.has(:waterlogged)
+}
+
+test "under any orders and weather, the diary's books balance and each split was warned of" (
+  days: List<(Weather, List<Order>)>,
+) {
+  var plant = Plant.seedling(), last = plant.live(1, fair, [])
+  for day in 2..=55 { last = plant.live(day, fair, orders_of(:wary, plant, fair)) }
+  for days_done, (forecast, orders) in days.first_items(65) {
+    page = plant.live(56 + days_done, forecast, orders)
+    spent =
+      page.pieces.map(piece => piece.sugar_mg).sum(l => l.upkeep + l.roots + l.shoots + l.fruit)
+    expect spent + page.pieces.sum(piece => piece.stored_mg)
+      == page.pieces.sum(piece => piece.sugar_mg.made) + last.pieces.sum(piece => piece.stored_mg)
+    expect page.events.all(event => event is not :split(spot) or last.warns_of(spot))
+    last = page
+  }
+}
