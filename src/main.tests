@@ -1,4 +1,5 @@
 // These tests run the real server on a simulated network, disk and clock.
+import tasks
 import server/scenarios { TestClient, anonymous, as_user, day, kill, start, wait }
 
 fn with_server(scenario: fn()) {
@@ -19,6 +20,12 @@ fn log_in(name: Str) -> TestClient {
 fn open_season() -> Text {
   id = log_in("steward").post("/seasons", `{"name":"Winter","day_seconds":60}`).text_at("id")
   "/seasons/{id}"
+}
+
+fn sow(name: Str, season: Str) -> TestClient {
+  grower = sign_up(name)
+  expect grower.post("{season}/plant", "\{\"name\":\"{name}'s giant\"}").status() == 201
+  grower
 }
 
 fn today(season: Str) -> Int { anonymous().get(season).int_at("today") }
@@ -69,6 +76,29 @@ test "the days that an outage missed aren't worked out in a burst" with scenario
     expect today(season) == 2
     wait(30s)
     expect today(season) == 3
+  })
+}
+
+test "a grower sees their own seedling, and nobody else does" with scenarios {
+  with_server(() => {
+    season = open_season()
+    ann = sow("ann", season)
+    expect ann.get("{season}/plant").json_at("joints")
+      == `[{"at":"m0","has_tip":true,"is_rooted":true}]`
+    expect sign_up("bo").get("{season}/plant").status() == 404
+    expect anonymous().get("{season}/plant").status() == 401
+    expect ann.post("/seasons/nonesuch/plant", `{"name":"Lost"}`).status() == 404
+  })
+}
+
+test "a grower who sows twice at once gets one plant" with scenarios {
+  with_server(() => {
+    (season, ann) = (open_season(), sign_up("ann"))
+    statuses = simulate(only: [], () => {
+      tasks.map_index(2, _ => ann.post("{season}/plant", `{"name":"Twin"}`).status())
+    })
+
+    expect statuses.sorted() == [201, 409]
   })
 }
 

@@ -18,6 +18,15 @@ fn with_season() -> State {
   state
 }
 
+fn sow(edit state: State, grower: Str) {
+  state.entries.put((grower, "s"), Entry {
+    name: "Big",
+    grower,
+    sown_on: 1,
+    plant: Plant.seedling(),
+  })
+}
+
 fn skip_day(edit state: State) {
   _ = state.seasons.update("s", season => { _ = season.end_day(Moment.epoch()) })
 }
@@ -35,4 +44,13 @@ test "a season goes a day at a time, and never early" {
   expect broken_rule(before, "", state => state.seasons.remove("s")) == rule
   skip_day(edit before)
   expect broken_rule(before, "", state => skip_day(edit state)) == rule
+}
+
+test "only its grower sows or removes a plant" {
+  rule = "only its grower sows or removes a plant"
+  var before = with_season()
+  expect broken_rule(before, "ann", state => sow(edit state, "ann")) == ""
+  expect broken_rule(before, "bo", state => sow(edit state, "ann")) == rule
+  sow(edit before, "ann")
+  expect broken_rule(before, "bo", state => state.entries.remove(("ann", "s"))) == rule
 }

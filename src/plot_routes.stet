@@ -1,0 +1,94 @@
+// The routes for a grower's own plant. Each finds its rows under the caller's id, so there's no way
+// to name anyone else's.
+import error
+import json { Json }
+import server/http { Created, Reply, Request, Response, SignedIn }
+import server/verbs { Verbs }
+import ./climate { Care }
+import ./diary { Tape }
+import ./joint { Joint }
+import ./plant { Plant }
+import ./season { Day, Name, Season }
+import ./spot { Spot }
+import ./state { database, Entry, State }
+
+pub fn add_routes(edit router: http.Router<Text>) {
+  router.write("POST /seasons/:id/plant", sow)
+  router.read("GET /seasons/:id/plant", show)
+}
+
+// A whole season's day is worked out in one change, so this bounds how long that takes.
+const plots_per_season = 1_000
+
+pub fn own_entry(state: State, grower: Str, season_id: Str) -> Entry {
+  error.found(state.entries.get((grower, season_id)))
+}
+
+pub fn today_or_refuse(season: Season) -> Day {
+  season.today() else fail error.conflict("The show has been held.", code: "season_over")
+}
+
+type FruitStage = flower | growing | split
+
+data JointView is Json { at: Spot, has_tip: Bool, is_rooted: Bool, fruit: FruitStage? }
+
+data PlantView is Json {
+  name: Text,
+  sown_on: Day,
+  care: Care,
+  soil_percent: Int,
+  tapes: List<Tape>,
+  cuts: List<Spot>,
+  joints: List<JointView>,
+}
+
+fn fruit_stage(joint: Joint) -> FruitStage? {
+  fruit = try joint.fruit
+  match fruit.fate {
+    :sound => if fruit.has_set() { :growing } else { :flower }
+    :split(_) => :split
+    :removed => none
+  }
+}
+
+fn view(entry: Entry) -> PlantView {
+  plant = entry.plant
+  PlantView {
+    name: entry.name,
+    sown_on: entry.sown_on,
+    care: plant.care,
+    soil_percent: plant.soil,
+    tapes: plant.tapes(),
+    cuts: plant.vine.cuts,
+    joints: plant.vine.joints().map(joint => JointView {
+      at: joint.spot,
+      has_tip: joint.has_tip,
+      is_rooted: joint.is_rooted,
+      fruit: fruit_stage(joint),
+    }),
+  }
+}
+
+data NewPlant is Json { name: Name }
+
+fn sow(caller: SignedIn<Text>, request: Request, id: Str, new: NewPlant) -> Response {
+  database.write(request, caller, (state, tx) => {
+    sown_on = today_or_refuse(error.found(state.seasons.get(id)))
+    if state.entries.has((tx.user_id, id)) {
+      fail error.conflict("You already have a plant in this season.", code: "already_sown")
+    }
+
+    if state.entries.count_by(it => it.season, id) >= plots_per_season {
+      fail error.conflict("Every plot in this season is taken.", code: "season_full")
+    }
+
+    grower = tx.members.get(tx.user_id) else panic("whoever is signed in is a member")
+    entry = Entry { name: new.name, grower: grower.name, sown_on, plant: Plant.seedling() }
+    state.entries.insert((tx.user_id, id), entry)
+    Created(view(entry)).respond()
+  })
+}
+
+fn show(caller: SignedIn<Text>, request: Request, id: Str) -> PlantView {
+  database.read(request, state => view(own_entry(state, caller.id, id)))
+}
