@@ -8,8 +8,15 @@ pub fn add_job(edit router: http.Router<Text>) {
   router.background(() => jobs.when_due(database, s => s.seasons.times(it => it.day_ends), end_day))
 }
 
+// All of a season's plants live the day in one change, so none is ever ahead of another.
 pub fn end_day(edit state: State, edit tx: Tx, season_id: Str) {
   var season = state.seasons.get(season_id) else panic("a season that's due is there")
-  _ = season.end_day(tx.now)
+  day = season.today() else panic("a season that's over is never due")
+  weather = season.end_day(tx.now)
   state.seasons.put(season_id, season)
+  for (grower, _) in state.entry_keys(season_id) {
+    var entry = state.entries.get((grower, season_id)) else panic("the index has just listed it")
+    state.diary.insert((grower, season_id, day), entry.plant.live(day, weather, []))
+    state.entries.put((grower, season_id), entry)
+  }
 }

@@ -1,6 +1,6 @@
 // These tests run the real server on a simulated network, disk and clock.
 import tasks
-import server/scenarios { TestClient, anonymous, as_user, day, kill, start, wait }
+import server/scenarios { TestClient, anonymous, as_user, becomes_true, day, kill, start, wait }
 
 fn with_server(scenario: fn()) {
   steward = ["STEWARD_NAME=steward", "STEWARD_PASSWORD=steward password"]
@@ -99,6 +99,35 @@ test "a grower who sows twice at once gets one plant" with scenarios {
     })
 
     expect statuses.sorted() == [201, 409]
+  })
+}
+
+test "each day adds a page to every diary, from the day that the plant was sown" with scenarios {
+  with_server(() => {
+    season = open_season()
+    ann = sow("ann", season)
+    wait(130s)
+    bo = sow("bo", season)
+    wait(60s)
+    (anns, bos) = (ann.get("{season}/plant/diary?from=2"), bo.get("{season}/plant/diary"))
+    expect anns.int_at("pages.size") == 2 and anns.int_at("pages.0.pieces.0.sugar_mg.made") > 0
+    expect bos.int_at("pages.size") == 1 and bos.int_at("pages.0.day") == 3
+    expect bos.json_at("pages.0.weather") == anns.json_at("pages.1.weather")
+  })
+}
+
+test "whatever fails, no plant skips a day or lives one twice" with scenarios {
+  with_server(() => {
+    season = open_season()
+    growers = [sow("ann", season), sow("bo", season)]
+    simulate(() => wait(130s))
+    days_done = today(season)
+    expect becomes_true(15m, () => today(season) > days_done)
+    days = today(season) - 1
+    for grower in growers {
+      diary = grower.get("{season}/plant/diary")
+      expect diary.int_at("pages.size") == days and diary.int_at("pages.{days - 1}.day") == days
+    }
   })
 }
 

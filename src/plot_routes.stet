@@ -5,16 +5,18 @@ import json { Json }
 import server/http { Created, Reply, Request, Response, SignedIn }
 import server/verbs { Verbs }
 import ./climate { Care }
-import ./diary { Tape }
+import ./diary { Event, Page, PieceDay, Tape }
 import ./joint { Joint }
 import ./plant { Plant }
 import ./season { Day, Name, Season }
 import ./spot { Spot }
 import ./state { database, Entry, State }
+import ./weather { Weather }
 
 pub fn add_routes(edit router: http.Router<Text>) {
   router.write("POST /seasons/:id/plant", sow)
   router.read("GET /seasons/:id/plant", show)
+  router.read("GET /seasons/:id/plant/diary", show_diary)
 }
 
 // A whole season's day is worked out in one change, so this bounds how long that takes.
@@ -91,4 +93,47 @@ fn sow(caller: SignedIn<Text>, request: Request, id: Str, new: NewPlant) -> Resp
 
 fn show(caller: SignedIn<Text>, request: Request, id: Str) -> PlantView {
   database.read(request, state => view(own_entry(state, caller.id, id)))
+}
+
+// `kind` is for programs, and `text` is for people.
+data EventView is Json { kind: Text, at: Spot?, text: Text }
+
+data PageView is Json {
+  day: Int,
+  weather: Weather,
+  care: Care,
+  soil_percent: Int,
+  pieces: List<PieceDay>,
+  tapes: List<Tape>,
+  events: List<EventView>,
+}
+
+fn event_view(event: Event) -> EventView {
+  (kind, at): (Str, Spot?) = match event {
+    :done(_) => ("order_done", none)
+    :skipped(_, _) => ("order_skipped", none)
+    :fruit_set(spot) => ("fruit_set", spot)
+    :strain_warning(spot) => ("strain_warning", spot)
+    :split(spot) => ("split", spot)
+    :wilting(top) => ("wilting", top)
+    :waterlogged => ("waterlogged", none)
+  }
+
+  EventView { kind, at, text: event.describe() }
+}
+
+fn page_view(day: Int, page: Page) -> PageView {
+  Page { weather, care, soil, pieces, tapes, events } = page
+  PageView { day, weather, care, soil_percent: soil, pieces, tapes, events: events.map(event_view) }
+}
+
+data Since is http.Query { from: Day = 1 }
+data DiaryView is Json { pages: List<PageView> }
+
+fn show_diary(caller: SignedIn<Text>, request: Request, id: Str, since: Since) -> DiaryView {
+  database.read(request, state => {
+    _ = own_entry(state, caller.id, id)
+    rows = state.diary.all().under((caller.id, id)).from((caller.id, id, since.from)).to_list()
+    DiaryView { pages: rows.map((((_, _, day), page)) => page_view(day, page)) }
+  })
 }

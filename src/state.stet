@@ -1,8 +1,10 @@
-// The stored data, and the rules that every change to it has to pass.
+// The stored data. Every change to it has to pass the rules in state_rules.stet.
 import server/saved_state { Tx }
 import server/store
+import ./diary { Page }
 import ./plant { Plant }
 import ./season { Day, Name, Season }
+import ./state_rules
 
 pub data SeasonIndexes { day_ends: store.Due }
 
@@ -18,6 +20,9 @@ pub data Entry { name: Name, grower: Text, sown_on: Day, plant: Plant }
 // A member's id, and then a season's.
 pub type EntryKey = (Text, Text)
 
+// The same, and then a day.
+pub type DayKey = (Text, Text, Int)
+
 pub data EntryIndexes { season: store.Index<Text> }
 
 pub EntryIndexes is store.Indexes<EntryKey, Entry> {
@@ -27,6 +32,7 @@ pub EntryIndexes is store.Indexes<EntryKey, Entry> {
 pub type State {
   pub seasons: store.Table<Text, Season, store.InMemory, SeasonIndexes> = store.Table(),
   pub entries: store.Table<EntryKey, Entry, store.InMemory, EntryIndexes> = store.Table(),
+  pub diary: store.Table<DayKey, Page> = store.Table(),
 }
 
 pub State is store.Tables
@@ -35,38 +41,20 @@ pub const database = saved_state.Database<State>.new()
 
 pub const steward_role = 1
 
+pub fn State.entry_keys(self, season_id: Str) -> List<EntryKey> {
+  @entries.all_with_key(it => it.season, season_id).keys()
+}
+
 // Deletes what a grower leaves behind. The library calls it as that member.
 pub fn State.remove_member(edit self, edit tx: Tx, _member_id: Str) {
-  State { seasons: _, entries: _ } = self  // A new table won't compile until it's listed here.
+  // A new table won't compile until it's listed here.
+  State { seasons: _, entries: _, diary: _ } = self
   _ = @entries.remove_range(:under(tx.user_id))
+  _ = @diary.remove_range(:under(tx.user_id))
 }
 
 pub State is saved_state.Stored {
   keeps_members = true
 
-  fn rules(before: State, after: State, edit tx: Tx) {
-    State { seasons, entries } = after  // A new table won't compile until it's listed here.
-
-    opened_by_steward = seasons.all_changes(before.seasons, (_, was, _) => {
-      was is not none or tx.role >= steward_role
-    })
-
-    tx.guard_rule("only a steward opens a season", opened_by_steward)
-
-    one_day_at_a_time = seasons.all_changes(before.seasons, (_, was, now) => match (was, now) {
-      (some(earlier), some(later)) =>
-        later.days_done == earlier.days_done + 1 and tx.now >= earlier.day_ends_at
-      (none, some(opened)) => opened.days_done == 0
-      (_, none) => false
-    })
-
-    tx.guard_rule("a season goes a day at a time, and never early", one_day_at_a_time)
-
-    // The only other way that a plant changes is by living a day.
-    only_own_plant = entries.all_changes(before.entries, ((grower, _), was, now) => {
-      grower == tx.user_id or (was is not none and now is not none)
-    })
-
-    tx.guard_rule("only its grower sows or removes a plant", only_own_plant)
-  }
+  fn rules(before: State, after: State, edit tx: Tx) { state_rules.check(before, after, edit tx) }
 }

@@ -1,0 +1,85 @@
+// The rules that every change to the stored data has to pass, whichever route or job made it. If
+// one is broken, nothing is saved.
+import server/saved_state { Tx }
+import ./season { Day }
+import ./spot { Spot }
+import ./state { Entry, State, steward_role }
+
+pub fn check(before: State, after: State, edit tx: Tx) {
+  // A new table won't compile until it's listed here.
+  State { seasons: _, entries: _, diary: _ } = after
+
+  check_seasons(before, after, edit tx)
+  check_plants(before, after, edit tx)
+  check_diary(before, after, edit tx)
+}
+
+fn check_seasons(before: State, after: State, edit tx: Tx) {
+  opened_by_steward = after.seasons.all_changes(before.seasons, (_, was, _) => {
+    was is not none or tx.role >= steward_role
+  })
+
+  tx.guard_rule("only a steward opens a season", opened_by_steward)
+
+  one_day_at_a_time = after.seasons.all_changes(before.seasons, (_, was, now) => match (was, now) {
+    (some(earlier), some(later)) =>
+      later.days_done == earlier.days_done + 1 and tx.now >= earlier.day_ends_at
+    (none, some(opened)) => opened.days_done == 0
+    (_, none) => false
+  })
+
+  tx.guard_rule("a season goes a day at a time, and never early", one_day_at_a_time)
+
+  nobody_left_out = after.seasons.all_changes(before.seasons, (id, _, _) => {
+    day = days_done(after, id)
+    before.entry_keys(id).all(((grower, _)) => after.diary.has((grower, id, day)))
+  })
+
+  tx.guard_rule("every plant lives each day of its season", nobody_left_out)
+}
+
+fn days_done(state: State, season_id: Str) -> Int { state.seasons.get(season_id)?.days_done else 0 }
+
+fn check_plants(before: State, after: State, edit tx: Tx) {
+  only_own_plant = after.entries.all_changes(before.entries, ((grower, _), was, now) => {
+    grower == tx.user_id or (was is not none and now is not none)
+  })
+
+  tx.guard_rule("only its grower sows or removes a plant", only_own_plant)
+
+  only_overnight = after.entries.all_changes(before.entries, ((_, id), was, now) => {
+    was is none or now is none or days_done(after, id) > days_done(before, id)
+  })
+
+  tx.guard_rule("a plant changes only as a day ends", only_overnight)
+
+  // This looks in the diary as it was saved before the change, where the grower could read it.
+  warned_first = after.entries.all_changes(before.entries, ((grower, id), was, now) => {
+    last_page = before.diary.get((grower, id, days_done(before, id)))
+    already_split = split_spots(was)
+    split_spots(now).all(spot => already_split.has(spot) or last_page?.warns_of(spot) == true)
+  })
+
+  tx.guard_rule("a fruit splits only after a warning in the diary", warned_first)
+}
+
+fn split_spots(entry: Entry?) -> List<Spot> {
+  joints = (entry else return []).plant.vine.pieces.flat_map(piece => piece.joints)
+  joints.filter_map(joint => if joint.fruit?.fate is some(:split(_)) { joint.spot } else { none })
+}
+
+fn check_diary(before: State, after: State, edit tx: Tx) {
+  never_rewritten = after.diary.all_changes(before.diary, ((grower, _, _), was, now) => {
+    was is none or (now is none and grower == tx.user_id)
+  })
+
+  tx.guard_rule("a diary is never rewritten", never_rewritten)
+
+  same_weather = after.diary.all_changes(before.diary, ((_, id, day), _, now) => {
+    page = now else return true
+    season = before.seasons.get(id) else return false
+    season.today() == Day.of(day) and season.known_weather().get(day - 1) == page.weather
+  })
+
+  tx.guard_rule("a new page has the day's weather, as it was forecast", same_weather)
+}

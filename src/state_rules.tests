@@ -1,0 +1,134 @@
+// These tests break each rule on purpose. The routes never do, so nothing else
+// would notice if a rule were weakened or removed.
+import ./order { Order, Place, Watering }
+import ./daily
+import ./plant { Plant }
+import ./season { Season }
+
+// Returns the rule that stops `user_id` from making this edit, or "" if it's allowed.
+fn broken_rule(before: State, user_id: Str, make_edit: fn(edit State)) -> Text {
+  var after = copy before
+  var tx = saved_state.fake_tx(user_id, before.seasons.get("s")?.day_ends_at else Moment.epoch())
+  make_edit(edit after)
+  saved_state.run_rules(before, after, edit tx)
+  if tx.broken_rule is some(broken) { "{broken.text()}" } else { "" }
+}
+
+fn winter() -> Season { Season("Winter", Moment.epoch(), 60, seed: 1) }
+
+fn with_season() -> State {
+  var state = State {}
+  state.seasons.insert("s", winter())
+  state
+}
+
+fn sow(edit state: State, grower: Str) {
+  state.entries.put((grower, "s"), Entry {
+    name: "Big",
+    grower,
+    sown_on: 1,
+    plant: Plant.seedling(),
+  })
+}
+
+fn with_ann() -> State {
+  var state = with_season()
+  sow(edit state, "ann")
+  state
+}
+
+fn end_day(edit state: State) {
+  var tx = saved_state.fake_tx("", state.seasons.get("s")?.day_ends_at else panic("it's open"))
+  daily.end_day(edit state, edit tx, "s")
+}
+
+test "only a steward opens a season" {
+  expect broken_rule(State {}, "ann", state => state.seasons.insert("s", winter()))
+    == "only a steward opens a season"
+}
+
+test "a season goes a day at a time, and never early" {
+  rule = "a season goes a day at a time, and never early"
+  before = with_season()
+  expect broken_rule(before, "", state => end_day(edit state)) == ""
+  expect broken_rule(before, "", state => for _ in 0..2 { end_day(edit state) }) == rule
+  expect broken_rule(before, "", state => state.seasons.remove("s")) == rule
+
+  var after = copy before, early = saved_state.fake_tx("", Moment.epoch() + 59s)
+  end_day(edit after)
+  saved_state.run_rules(before, after, edit early)
+  expect early.broken_rule is some(broken) and "{broken.text()}" == rule
+}
+
+test "every plant lives each day of its season" {
+  expect broken_rule(with_ann(), "", state => end_day(edit state)) == ""
+  expect broken_rule(with_ann(), "", state => {
+    end_day(edit state)
+    state.diary.remove(("ann", "s", 1))
+  }) == "every plant lives each day of its season"
+}
+
+test "only its grower sows or removes a plant" {
+  rule = "only its grower sows or removes a plant"
+  var before = with_season()
+  expect broken_rule(before, "ann", state => sow(edit state, "ann")) == ""
+  expect broken_rule(before, "bo", state => sow(edit state, "ann")) == rule
+  sow(edit before, "ann")
+  expect broken_rule(before, "bo", state => state.entries.remove(("ann", "s"))) == rule
+}
+
+test "a plant changes only as a day ends" {
+  expect broken_rule(with_ann(), "ann", state => {
+    _ = state.entries.update(("ann", "s"), entry => {
+      _ = entry.plant.live(1, winter().known_weather()[0], [])
+    })
+  }) == "a plant changes only as a day ends"
+}
+
+// Ann's season on the eve of a split. Her plant has a head start, on which it was well watered,
+// given roots and left with one fruit.
+fn about_to_split() -> State {
+  var state = with_season(), plant = Plant.seedling()
+  for day in 1..=40 {
+    var orders: List<Order> = [:water(Watering { litres: 70 })]
+    for joint in plant.vine.joints().filter(joint => joint.spot != Spot { main: 9 }) {
+      orders += [:remove(Place { at: joint.spot }), :bury(Place { at: joint.spot })]
+    }
+
+    _ = plant.live(day, winter().known_weather()[0], orders)
+  }
+
+  state.entries.put(("ann", "s"), Entry { name: "Big", grower: "ann", sown_on: 1, plant })
+  loop {
+    eve = copy state
+    end_day(edit state)
+    if not split_spots(state.entries.get(("ann", "s"))).is_empty() { return eve }
+  }
+}
+
+test "a fruit splits only after a warning in the diary" {
+  var eve = about_to_split()
+  expect broken_rule(eve, "", state => end_day(edit state)) == ""
+  _ = eve.diary.update(("ann", "s", days_done(eve, "s")), page => page.events.clear())
+  expect broken_rule(eve, "", state => end_day(edit state))
+    == "a fruit splits only after a warning in the diary"
+}
+
+test "a diary is never rewritten" {
+  rule = "a diary is never rewritten"
+  var before = with_ann()
+  end_day(edit before)
+  key: (Text, Text, Int) = ("ann", "s", 1)
+  expect broken_rule(before, "ann", state => {
+    _ = state.diary.update(key, page => { page.soil = 0 })
+  }) == rule
+
+  expect broken_rule(before, "bo", state => state.diary.remove(key)) == rule
+}
+
+test "a new page has the day's weather, as it was forecast" {
+  expect broken_rule(with_ann(), "", state => {
+    end_day(edit state)
+    _ = state.diary.update(("ann", "s", 1), page => { page.weather.rain_mm = 50 })
+  }) == "a new page has the day's weather, as it was forecast"
+}
