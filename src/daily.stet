@@ -16,7 +16,9 @@ pub fn end_day(edit state: State, edit tx: Tx, season_id: Str) {
   state.seasons.put(season_id, season)
   for (grower, _) in state.entry_keys(season_id) {
     var entry = state.entries.get((grower, season_id)) else panic("the index has just listed it")
-    state.diary.insert((grower, season_id, day), entry.plant.live(day, weather, []))
+    orders = state.orders.get((grower, season_id, day))?.orders else []
+    state.diary.insert((grower, season_id, day), entry.plant.live(day, weather, orders))
+    state.orders.remove((grower, season_id, day))
     state.entries.put((grower, season_id), entry)
   }
 }

@@ -11,6 +11,7 @@ import server/members
 import server/saved_state
 import ./accounts
 import ./daily
+import ./order_routes
 import ./plot_routes
 import ./season_routes
 import ./state { database, steward_role }
@@ -19,6 +20,7 @@ fn add_routes(edit router: http.Router<Text>) {
   accounts.add_routes(edit router)
   season_routes.add_routes(edit router)
   plot_routes.add_routes(edit router)
+  order_routes.add_routes(edit router)
   daily.add_job(edit router)
   router.health("/healthz", () => true)
 }

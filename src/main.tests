@@ -1,6 +1,10 @@
 // These tests run the real server on a simulated network, disk and clock.
 import tasks
+import time
+import server/access_test { Customer }
+import server/request_search
 import server/scenarios { TestClient, anonymous, as_user, becomes_true, day, kill, start, wait }
+import server/two_worlds
 
 fn with_server(scenario: fn()) {
   steward = ["STEWARD_NAME=steward", "STEWARD_PASSWORD=steward password"]
@@ -27,6 +31,13 @@ fn sow(name: Str, season: Str) -> TestClient {
   expect grower.post("{season}/plant", "\{\"name\":\"{name}'s giant\"}").status() == 201
   grower
 }
+
+// `orders` is the JSON of each, with commas between.
+fn order(grower: TestClient, season: Str, on: Int, orders: Str) -> scenarios.Reply {
+  grower.put("{season}/plant/orders/{on}", "\{\"orders\":[{orders}]}")
+}
+
+const water_60 = `{"do":"water","litres":60}`
 
 fn today(season: Str) -> Int { anonymous().get(season).int_at("today") }
 
@@ -128,6 +139,127 @@ test "whatever fails, no plant skips a day or lives one twice" with scenarios {
       diary = grower.get("{season}/plant/diary")
       expect diary.int_at("pages.size") == days and diary.int_at("pages.{days - 1}.day") == days
     }
+  })
+}
+
+test "orders wait for their day, and can be rewritten or withdrawn until then" with scenarios {
+  with_server(() => {
+    season = open_season()
+    ann = sow("ann", season)
+    expect order(ann, season, 1, `{"do":"shade","percent":20}`).status() == 200
+    expect order(ann, season, 1, water_60).status() == 200
+    expect order(ann, season, 2, `{"do":"pinch","at":"m0"}`).status() == 200
+    expect order(ann, season, 2, "").status() == 200
+    expect order(ann, season, 3, `{"do":"bury","at":"m14"}`).status() == 200
+    wait(130s)
+    expect ann.get("{season}/plant/orders").json_at("days")
+      == `[{"day":3,"orders":[{"do":"bury","at":"m14"}]}]`
+    expect order(ann, season, 2, water_60).text_at("error") == "day_over"
+
+    wait(60s)
+    diary = ann.get("{season}/plant/diary")
+    expect diary.json_at("pages.2.care") == `{"water_litres":60,"shade_percent":0}`
+    expect not diary.contains("pinch")
+    expect diary.contains("Couldn't bury the stem at m14: the vine has no joint there.")
+  })
+}
+
+test "an order that makes no sense is refused" with scenarios {
+  with_server(() => {
+    season = open_season()
+    ann = sow("ann", season)
+    for nonsense in [
+      `{"do":"sing"}`,
+      `{"do":"water","litres":101}`,
+      `{"do":"shade","percent":-1}`,
+      `{"do":"cut","at":"m16"}`,
+      List.filled(321, water_60).join(","),
+    ] {
+      expect order(ann, season, 1, nonsense).status() == 400
+    }
+
+    expect order(ann, season, 121, water_60).status() == 404
+    expect order(sign_up("bo"), season, 1, water_60).status() == 404
+  })
+}
+
+test "orders that race the day's end are either carried out or refused" with scenarios {
+  with_server(() => {
+    season = open_season()
+    growers = [sow("ann", season), sow("bo", season), sow("cy", season)]
+    ends = time.parse(anonymous().get(season).text_at("day_ends_at")) else panic("that's a time")
+    wait(ends - Clock.now() - 2ms)
+    statuses = simulate(only: [], () => tasks.map_index(3, i => {
+      _ = tasks.sleep(2ms * i)
+      order(growers[i], season, 1, water_60).status()
+    }))
+
+    wait(10s)
+    for i, grower in growers {
+      litres = grower.get("{season}/plant/diary").int_at("pages.0.care.water_litres")
+      expect (statuses[i], litres) is (200, 60) | (409, 30)
+    }
+  })
+}
+
+test "whatever fails, an order that was taken is carried out" with scenarios {
+  with_server(() => {
+    season = open_season()
+    ann = sow("ann", season)
+    reply = simulate(() => order(ann, season, 2, water_60))
+    expect becomes_true(15m, () => today(season) > 2)
+    if reply.end is :status(200) {
+      expect ann.get("{season}/plant/diary").int_at("pages.1.care.water_litres") == 60
+    }
+  })
+}
+
+// Both customers grow in one season, whose first day has ended.
+fn set_up_customer(name: Str) -> Customer {
+  season = "/seasons/{anonymous().get("/seasons").text_at("seasons.0.id")}"
+  (grower, spare) = (sow(name, season), log_in(name))
+  wait(60s)
+  jobs = ["pinch", "bury", "remove", "cut"].map(job => "\{\"do\":\"{job}\",\"at\":\"m6\"}")
+  _ = order(grower, season, 100, (jobs + [water_60, `{"do":"shade","percent":20}`]).join(","))
+  Customer {
+    people: [grower],
+    staff: [log_in("steward")],
+    staff_only: ["POST /seasons"],
+    leavers: [(spare, spare.new_request("POST", "/logout", ""))],
+  }
+}
+
+fn with_season(scenario: fn()) {
+  with_server(() => {
+    _ = open_season()
+    scenario()
+  })
+}
+
+test "each route keeps growers apart" with scenarios {
+  set_time_limit(5m)
+  access_test.run(with_season, set_up_customer, [
+    // A season's calendar and weather are for everyone.
+    :shared("GET /seasons"),
+    :shared("GET /seasons/:id"),
+    :shared("GET /seasons/:id/weather"),
+  ])
+}
+
+// This fails if a generated request breaks a rule of the store, causes a panic or gets a 500.
+test "no sequence of requests breaks a rule" (seed: request_search.Seed) with scenarios {
+  request_search.run(with_season, seed, set_up_customer)
+}
+
+test "nobody else can tell what orders Ann has left" with scenarios {
+  two_worlds.run(with_server, worlds => {
+    season = open_season()
+    (ann, bo) = (sow("ann", season), sow("bo", season))
+    _ = worlds.secretly(
+      owner: ann,
+      outsiders: [bo, log_in("steward"), anonymous()],
+      () => order(ann, season, 100, water_60),
+    )
   })
 }
 

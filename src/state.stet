@@ -2,6 +2,7 @@
 import server/saved_state { Tx }
 import server/store
 import ./diary { Page }
+import ./order { Orders }
 import ./plant { Plant }
 import ./season { Day, Name, Season }
 import ./state_rules
@@ -23,6 +24,9 @@ pub type EntryKey = (Text, Text)
 // The same, and then a day.
 pub type DayKey = (Text, Text, Int)
 
+// The orders that are waiting for one day.
+pub data OrderSheet { orders: Orders }
+
 pub data EntryIndexes { season: store.Index<Text> }
 
 pub EntryIndexes is store.Indexes<EntryKey, Entry> {
@@ -32,6 +36,7 @@ pub EntryIndexes is store.Indexes<EntryKey, Entry> {
 pub type State {
   pub seasons: store.Table<Text, Season, store.InMemory, SeasonIndexes> = store.Table(),
   pub entries: store.Table<EntryKey, Entry, store.InMemory, EntryIndexes> = store.Table(),
+  pub orders: store.Table<DayKey, OrderSheet> = store.Table(),
   pub diary: store.Table<DayKey, Page> = store.Table(),
 }
 
@@ -48,8 +53,9 @@ pub fn State.entry_keys(self, season_id: Str) -> List<EntryKey> {
 // Deletes what a grower leaves behind. The library calls it as that member.
 pub fn State.remove_member(edit self, edit tx: Tx, _member_id: Str) {
   // A new table won't compile until it's listed here.
-  State { seasons: _, entries: _, diary: _ } = self
+  State { seasons: _, entries: _, orders: _, diary: _ } = self
   _ = @entries.remove_range(:under(tx.user_id))
+  _ = @orders.remove_range(:under(tx.user_id))
   _ = @diary.remove_range(:under(tx.user_id))
 }
 

@@ -7,10 +7,11 @@ import ./state { Entry, State, steward_role }
 
 pub fn check(before: State, after: State, edit tx: Tx) {
   // A new table won't compile until it's listed here.
-  State { seasons: _, entries: _, diary: _ } = after
+  State { seasons: _, entries: _, orders: _, diary: _ } = after
 
   check_seasons(before, after, edit tx)
   check_plants(before, after, edit tx)
+  check_orders(before, after, edit tx)
   check_diary(before, after, edit tx)
 }
 
@@ -66,6 +67,21 @@ fn check_plants(before: State, after: State, edit tx: Tx) {
 fn split_spots(entry: Entry?) -> List<Spot> {
   joints = (entry else return []).plant.vine.pieces.flat_map(piece => piece.joints)
   joints.filter_map(joint => if joint.fruit?.fate is some(:split(_)) { joint.spot } else { none })
+}
+
+fn check_orders(before: State, after: State, edit tx: Tx) {
+  // The daily job clears the orders of the day that it has ended.
+  only_own_orders = after.orders.all_changes(before.orders, ((grower, id, day), _, now) => {
+    grower == tx.user_id or (now is none and day <= days_done(after, id))
+  })
+
+  tx.guard_rule("only its grower gives a plant orders", only_own_orders)
+
+  in_time = after.orders.all_changes(before.orders, ((_, id, day), _, now) => {
+    now is none or day > days_done(after, id)
+  })
+
+  tx.guard_rule("no order is taken for a day that has ended", in_time)
 }
 
 fn check_diary(before: State, after: State, edit tx: Tx) {

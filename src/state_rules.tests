@@ -4,6 +4,7 @@ import ./order { Order, Place, Watering }
 import ./daily
 import ./plant { Plant }
 import ./season { Season }
+import ./state { OrderSheet }
 
 // Returns the rule that stops `user_id` from making this edit, or "" if it's allowed.
 fn broken_rule(before: State, user_id: Str, make_edit: fn(edit State)) -> Text {
@@ -112,6 +113,27 @@ test "a fruit splits only after a warning in the diary" {
   _ = eve.diary.update(("ann", "s", days_done(eve, "s")), page => page.events.clear())
   expect broken_rule(eve, "", state => end_day(edit state))
     == "a fruit splits only after a warning in the diary"
+}
+
+fn order_water(edit state: State, day: Int) {
+  state.orders.put(("ann", "s", day), OrderSheet { orders: [:water(Watering { litres: 5 })] })
+}
+
+test "only its grower gives a plant orders" {
+  rule = "only its grower gives a plant orders"
+  var before = with_ann()
+  expect broken_rule(before, "bo", state => order_water(edit state, 1)) == rule
+  order_water(edit before, 1)
+  expect broken_rule(before, "bo", state => state.orders.remove(("ann", "s", 1))) == rule
+  expect broken_rule(before, "", state => end_day(edit state)) == ""
+}
+
+test "no order is taken for a day that has ended" {
+  var before = with_ann()
+  end_day(edit before)
+  expect broken_rule(before, "ann", state => order_water(edit state, 2)) == ""
+  expect broken_rule(before, "ann", state => order_water(edit state, 1))
+    == "no order is taken for a day that has ended"
 }
 
 test "a diary is never rewritten" {

@@ -1,0 +1,46 @@
+// The routes for leaving orders. A day's orders can be rewritten until that day ends.
+import error
+import json { Json }
+import server/http { Request, Response, SignedIn }
+import server/verbs { Verbs }
+import ./order { Orders }
+import ./plot_routes { own_entry, today_or_refuse }
+import ./season { Day }
+import ./state { database, OrderSheet }
+
+pub fn add_routes(edit router: http.Router<Text>) {
+  router.write("PUT /seasons/:id/plant/orders/:day", leave)
+  router.read("GET /seasons/:id/plant/orders", list)
+}
+
+data NewOrders is Json { orders: Orders }
+data DayView is Json { day: Int, orders: Orders }
+
+// An order may name a joint that hasn't grown yet, so only the diary can say whether it was
+// possible.
+fn leave(caller: SignedIn<Text>, request: Request, id: Str, day: Day, new: NewOrders) -> Response {
+  database.write(request, caller, (state, tx) => {
+    _ = own_entry(state, tx.user_id, id)
+    if day < today_or_refuse(error.found(state.seasons.get(id))) {
+      fail error.conflict("That day has already ended.", code: "day_over")
+    }
+
+    if new.orders.is_empty() {
+      state.orders.remove((tx.user_id, id, day))
+    } else {
+      state.orders.put((tx.user_id, id, day), OrderSheet { orders: new.orders })
+    }
+
+    http.json_of(200, DayView { day, orders: new.orders })
+  })
+}
+
+data WaitingView is Json { days: List<DayView> }
+
+fn list(caller: SignedIn<Text>, request: Request, id: Str) -> WaitingView {
+  database.read(request, state => {
+    _ = own_entry(state, caller.id, id)
+    rows = state.orders.all().under((caller.id, id)).to_list()
+    WaitingView { days: rows.map((((_, _, day), sheet)) => DayView { day, orders: sheet.orders }) }
+  })
+}
