@@ -2,7 +2,8 @@
 import server/http
 import server/jobs
 import server/saved_state { Tx }
-import ./state { database, State }
+import ./show { Exhibit }
+import ./state { database, EntryKey, State }
 
 pub fn add_job(edit router: http.Router<Text>) {
   router.background(() => jobs.when_due(database, s => s.seasons.times(it => it.day_ends), end_day))
@@ -21,4 +22,21 @@ pub fn end_day(edit state: State, edit tx: Tx, season_id: Str) {
     state.orders.remove((grower, season_id, day))
     state.entries.put((grower, season_id), entry)
   }
+
+  if season.is_over() { hold_show(edit state, season_id) }
+}
+
+// This is the only place where a fruit is weighed, as a claim in main.stet says.
+pub fn hold_show(edit state: State, season_id: Str) {
+  proved require state.seasons.row(season_id) is some(season) and season.is_over()
+
+  var keys = List<EntryKey>(), exhibits = List<Exhibit>()
+  for key in state.entry_keys(season_id) {
+    entry = state.entries.get(key) else panic("the index has just listed it")
+    heft = state.hefts.get(key) else panic("every seed has a heft")
+    exhibits.push(show.exhibit(entry.plant, heft) else continue)
+    keys.push(key)
+  }
+
+  for at, placing in show.place(exhibits) { state.placings.insert(keys[at], placing) }
 }

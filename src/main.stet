@@ -13,14 +13,20 @@ import ./accounts
 import ./daily
 import ./order_routes
 import ./plot_routes
+import ./scales
 import ./season_routes
+import ./show_routes
 import ./state { database, steward_role }
+
+// No route or job learns a true weight but by holding the show, which needs its season to be over.
+claim never uses scales.Heft.weigh except [daily.hold_show]
 
 fn add_routes(edit router: http.Router<Text>) {
   accounts.add_routes(edit router)
   season_routes.add_routes(edit router)
   plot_routes.add_routes(edit router)
   order_routes.add_routes(edit router)
+  show_routes.add_routes(edit router)
   daily.add_job(edit router)
   router.health("/healthz", () => true)
 }

@@ -214,6 +214,55 @@ test "whatever fails, an order that was taken is carried out" with scenarios {
   })
 }
 
+test "a whole season, from sowing to the show" with scenarios {
+  set_time_limit(120s)
+  with_server(() => {
+    season = open_season()
+    (ann, bo, cy) = (sow("ann", season), sow("bo", season), sow("cy", season))
+
+    // Ann thins her fruit, Bo leaves his plant alone, and Cy cuts hers off at the crown.
+    rivals = ["m2s3", "m4s3", "m6", "m6s3", "m8s3", "m10s3", "m12", "m12s3", "m14s3", "m15"]
+    removals = rivals.map(at => "\{\"do\":\"remove\",\"at\":\"{at}\"}").join(",")
+    for on in [25, 35, 50] { expect order(ann, season, on, removals).status() == 200 }
+    expect order(cy, season, 10, `{"do":"cut","at":"m1"}`).status() == 200
+
+    // One long wait would move the clock in jumps, which the season would take for outages.
+    for _ in 0..119 { wait(1m) }
+    wait(30s)
+    expect today(season) == 120
+    expect ann.get("{season}/results").text_at("error") == "before_show"
+    for path in ["", "/tapes", "/plant", "/plant/diary"] {
+      expect not ann.get("{season}{path}").contains("grams")
+    }
+
+    expect anonymous().get("{season}/tapes").text_at("growers.0.grower") == "ann"
+    expect cy.get("{season}/plant").json_at("cuts") == `["m1"]`
+
+    wait(1m)
+    results = anonymous().get("{season}/results")
+    expect results.text_at("placings.0.grower") == "ann"
+      and results.text_at("placings.0.at") == "m9"
+    expect results.text_at("placings.1.grower") == "bo" and results.int_at("placings.1.place") == 2
+    expect results.int_at("placings.0.grams") > results.int_at("placings.1.grams")
+    expect results.int_at("placings.0.tape_cm")
+      == ann.get("{season}/plant").int_at("tapes.0.tape_cm")
+    expect results.json_at("unplaced") == `[{"grower":"cy","plant":"cy's giant"}]`
+
+    expect order(bo, season, 120, water_60).text_at("error") == "season_over"
+    expect sign_up("di").post("{season}/plant", `{"name":"Late"}`).text_at("error") == "season_over"
+    kill()
+    start([])
+    wait(10m)
+    expect anonymous().get("{season}/results").body == results.body
+
+    // The winner leaves, and second place is still second.
+    expect ann.call("DELETE", "/me", `{"password":"ann password"}`).status() == 204
+    wait(1m)
+    expect anonymous().get("{season}/results").json_at("placings")
+      == "[{results.json_at("placings.1")}]"
+  })
+}
+
 // Both customers grow in one season, whose first day has ended.
 fn set_up_customer(name: Str) -> Customer {
   season = "/seasons/{anonymous().get("/seasons").text_at("seasons.0.id")}"
@@ -239,10 +288,12 @@ fn with_season(scenario: fn()) {
 test "each route keeps growers apart" with scenarios {
   set_time_limit(5m)
   access_test.run(with_season, set_up_customer, [
-    // A season's calendar and weather are for everyone.
+    // A season's calendar, weather, tapes and results are for everyone.
     :shared("GET /seasons"),
     :shared("GET /seasons/:id"),
     :shared("GET /seasons/:id/weather"),
+    :shared("GET /seasons/:id/tapes"),
+    :shared("GET /seasons/:id/results"),
   ])
 }
 

@@ -8,6 +8,7 @@ import ./climate { Care }
 import ./diary { Event, Page, PieceDay, Tape }
 import ./joint { Joint }
 import ./plant { Plant }
+import ./scales { Heft }
 import ./season { Day, Name, Season }
 import ./spot { Spot }
 import ./state { database, Entry, State }
@@ -87,6 +88,7 @@ fn sow(caller: SignedIn<Text>, request: Request, id: Str, new: NewPlant) -> Resp
     grower = tx.members.get(tx.user_id) else panic("whoever is signed in is a member")
     entry = Entry { name: new.name, grower: grower.name, sown_on, plant: Plant.seedling() }
     state.entries.insert((tx.user_id, id), entry)
+    state.hefts.insert((tx.user_id, id), Heft.draw())
     Created(view(entry)).respond()
   })
 }

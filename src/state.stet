@@ -4,7 +4,9 @@ import server/store
 import ./diary { Page }
 import ./order { Orders }
 import ./plant { Plant }
+import ./scales { Heft }
 import ./season { Day, Name, Season }
+import ./show { Placing }
 import ./state_rules
 
 pub data SeasonIndexes { day_ends: store.Due }
@@ -38,6 +40,8 @@ pub type State {
   pub entries: store.Table<EntryKey, Entry, store.InMemory, EntryIndexes> = store.Table(),
   pub orders: store.Table<DayKey, OrderSheet> = store.Table(),
   pub diary: store.Table<DayKey, Page> = store.Table(),
+  pub hefts: store.Table<EntryKey, Heft> = store.Table(),
+  pub placings: store.Table<EntryKey, Placing> = store.Table(),
 }
 
 pub State is store.Tables
@@ -53,10 +57,12 @@ pub fn State.entry_keys(self, season_id: Str) -> List<EntryKey> {
 // Deletes what a grower leaves behind. The library calls it as that member.
 pub fn State.remove_member(edit self, edit tx: Tx, _member_id: Str) {
   // A new table won't compile until it's listed here.
-  State { seasons: _, entries: _, orders: _, diary: _ } = self
+  State { seasons: _, entries: _, orders: _, diary: _, hefts: _, placings: _ } = self
   _ = @entries.remove_range(:under(tx.user_id))
   _ = @orders.remove_range(:under(tx.user_id))
   _ = @diary.remove_range(:under(tx.user_id))
+  _ = @hefts.remove_range(:under(tx.user_id))
+  _ = @placings.remove_range(:under(tx.user_id))
 }
 
 pub State is saved_state.Stored {

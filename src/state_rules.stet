@@ -1,18 +1,19 @@
 // The rules that every change to the stored data has to pass, whichever route or job made it. If
 // one is broken, nothing is saved.
 import server/saved_state { Tx }
-import ./season { Day }
+import ./season { Day, season_days }
 import ./spot { Spot }
 import ./state { Entry, State, steward_role }
 
 pub fn check(before: State, after: State, edit tx: Tx) {
   // A new table won't compile until it's listed here.
-  State { seasons: _, entries: _, orders: _, diary: _ } = after
+  State { seasons: _, entries: _, orders: _, diary: _, hefts: _, placings: _ } = after
 
   check_seasons(before, after, edit tx)
   check_plants(before, after, edit tx)
   check_orders(before, after, edit tx)
   check_diary(before, after, edit tx)
+  check_show(before, after, edit tx)
 }
 
 fn check_seasons(before: State, after: State, edit tx: Tx) {
@@ -98,4 +99,19 @@ fn check_diary(before: State, after: State, edit tx: Tx) {
   })
 
   tx.guard_rule("a new page has the day's weather, as it was forecast", same_weather)
+}
+
+fn check_show(before: State, after: State, edit tx: Tx) {
+  heft_is_fixed = after.hefts.all_changes(before.hefts, (key, _, _) => {
+    before.entries.has(key) != after.entries.has(key)
+  })
+
+  tx.guard_rule("a seed's heft is fixed when it's sown", heft_is_fixed)
+
+  results_are_final = after.placings.all_changes(before.placings, ((grower, id), _, now) => {
+    if now is none { return grower == tx.user_id }
+    days_done(before, id) < season_days and days_done(after, id) == season_days
+  })
+
+  tx.guard_rule("results are written on show day, and never changed", results_are_final)
 }

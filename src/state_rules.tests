@@ -3,7 +3,9 @@
 import ./order { Order, Place, Watering }
 import ./daily
 import ./plant { Plant }
+import ./scales { Heft }
 import ./season { Season }
+import ./show { Exhibit, Placing }
 import ./state { OrderSheet }
 
 // Returns the rule that stops `user_id` from making this edit, or "" if it's allowed.
@@ -24,6 +26,7 @@ fn with_season() -> State {
 }
 
 fn sow(edit state: State, grower: Str) {
+  state.hefts.put((grower, "s"), Heft.draw())
   state.entries.put((grower, "s"), Entry {
     name: "Big",
     grower,
@@ -153,4 +156,35 @@ test "a new page has the day's weather, as it was forecast" {
     end_day(edit state)
     _ = state.diary.update(("ann", "s", 1), page => { page.weather.rain_mm = 50 })
   }) == "a new page has the day's weather, as it was forecast"
+}
+
+test "a seed's heft is fixed when it's sown" {
+  expect broken_rule(with_ann(), "ann", state => state.hefts.put(("ann", "s"), Heft.draw()))
+    == "a seed's heft is fixed when it's sown"
+}
+
+test "results are written on show day, and never changed" {
+  rule = "results are written on show day, and never changed"
+  prize = Placing { place: 1, exhibit: Exhibit { at: Spot { main: 9 }, tape_cm: 1, grams: 1 } }
+  var before = with_ann()
+  expect broken_rule(before, "", state => state.placings.put(("ann", "s"), prize)) == rule
+  for _ in 1..season_days { end_day(edit before) }
+  expect broken_rule(before, "", state => end_day(edit state)) == ""
+  end_day(edit before)
+  expect broken_rule(before, "ann", state => state.placings.put(("ann", "s"), prize)) == rule
+  expect broken_rule(before, "bo", state => state.placings.remove(("ann", "s"))) == rule
+}
+
+test "a grower who leaves takes all of their rows, and nobody else's" {
+  var before = with_ann(), tx = saved_state.fake_tx("ann", Moment.epoch())
+  sow(edit before, "bo")
+  for _ in 0..season_days { end_day(edit before) }
+  order_water(edit before, 121)
+  var after = copy before
+  after.remove_member(edit tx, "ann")
+  saved_state.run_rules(before, after, edit tx)
+  expect tx.broken_rule is none and after.orders.size() == 0 and after.diary.size() == season_days
+  expect [after.entries.all().keys(), after.hefts.all().keys(), after.placings.all().keys()].all(
+    keys => keys == [("bo", "s")]
+  )
 }

@@ -89,5 +89,15 @@ pub data PlacedFruit { at: Spot, fruit: Fruit }
 
 // Every fruit and flower that it has had, from the crown outward.
 pub fn Vine.fruit(self) -> List<PlacedFruit> {
+  claim every piece in @pieces, joint in piece.joints {
+    if joint.fruit is some(fruit) { result.has(PlacedFruit { at: joint.spot, fruit }) }
+  }
+
+  claim every placed in result {
+    any piece in @pieces, joint in piece.joints {
+      joint.spot == placed.at and joint.fruit == placed.fruit
+    }
+  }
+
   @joints().filter_map(joint => PlacedFruit { at: joint.spot, fruit: try joint.fruit })
 }
