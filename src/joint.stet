@@ -46,6 +46,12 @@ fn Joint.sprouted(spot: Spot) -> Joint {
 // All the sugar that has been built into this joint.
 pub spec fn Joint.built(self) -> Int { joint_cost + @roots + @shoot + (@fruit?.sugar else 0) }
 
+pub spec fn Joint.is_split(self) -> Bool { @fruit is some(fruit) and fruit.fate is :split(_) }
+
+pub spec fn Joint.is_strained(self) -> Bool { @fruit is some(fruit) and fruit.is_strained() }
+
+pub spec fn Joint.is_strained_or_split(self) -> Bool { @is_strained() or @is_split() }
+
 // How many leaves its roots can water, in hundredths.
 pub fn Joint.water_supply(self) -> Size { @roots * 100 / roots_per_leaf }
 
@@ -116,6 +122,7 @@ pub fn Joint.grow(edit self, gave: Mg, got: Mg, climate: Climate, day: Day, edit
   claim @spot == old @spot and ledger.made == old ledger.made and ledger.upkeep == old ledger.upkeep
   claim @stored + ledger.growth() == old @stored + (old ledger).growth() + got - gave
   claim @built() - (old self).built() == ledger.growth() - (old ledger).growth()
+  claim if @is_split() { (old self).is_strained_or_split() }
 
   demand = @demand(climate)
   whole = max(demand.total(), 1)
@@ -134,7 +141,7 @@ pub fn Joint.grow(edit self, gave: Mg, got: Mg, climate: Climate, day: Day, edit
 // Returns the new joints, if the tip has had the sugar to build them.
 pub fn Joint.sprout(edit self) -> List<Joint> {
   claim @spot == old @spot and @stored == old @stored and @fruit == old @fruit
-  claim result.sum(new => new.stored) == 0
+  claim result.sum(new => new.stored) == 0 and every new in result { not new.is_split() }
   claim @built() + result.sum(new => new.built()) == (old self).built()
   claim every cut: Spot {
     result.any(new => new.spot == cut)
@@ -163,6 +170,7 @@ pub type Tending = pinch | bury | remove
 // Does a job at this joint, or returns why it can't be done.
 pub fn Joint.tend(edit self, job: Tending) -> Hitch? {
   claim @spot == old @spot and @stored == old @stored and @built() == (old self).built()
+  claim if @is_strained_or_split() { (old self).is_strained_or_split() }
 
   has_fruit = @fruit is some(fruit) and fruit.fate is not :removed
   match job {

@@ -35,6 +35,10 @@ pub spec fn accounts_for(ledger: Ledger, before: Piece, after: Piece) -> Bool {
     and ledger.made <= best_leaf * before.joints.size
 }
 
+pub spec fn Piece.is_strained_or_split(self, spot: Spot) -> Bool {
+  any joint in @joints { joint.spot == spot and joint.is_strained_or_split() }
+}
+
 // Returns the part on each side of a new cut, or just this piece if the cut is elsewhere.
 pub fn Piece.divided_at(self, cut: Spot) -> List<Piece> {
   claim result.sum(part => part.joints.sum(joint => joint.stored)) == stored(@joints)
@@ -58,6 +62,9 @@ pub fn Piece.water(self, climate: Climate) -> Percent {
 pub fn Piece.grow(edit self, climate: Climate, day: Day, cuts: [Spot]) -> Ledger {
   claim accounts_for(result, old self, self)
   claim if (old self).crosses_none(cuts) { @crosses_none(cuts) }
+  claim every joint in @joints {
+    if joint.is_split() { (old self).is_strained_or_split(joint.spot) }
+  }
 
   water = @water(climate)
   var ledger = Ledger {}
@@ -84,6 +91,7 @@ fn make_sugar(
   proved require ledger == Ledger {}
   claim same_spots(joints, old joints) and built(joints) == built(old joints)
   claim stored(joints) + ledger.upkeep == stored(old joints) + ledger.made and ledger.growth() == 0
+  claim every at, joint in joints { joint.fruit == (old joints)[at].fruit }
   claim ledger.made <= best_leaf * joints.size
   claim result.size == joints.size and every at, bid in result { bid.offer <= joints[at].stored }
 
@@ -102,6 +110,10 @@ fn spend_sugar(
   proved require shares.gave.size == joints.size and shares.got.size == joints.size
   proved require every at, joint in joints { shares.gave[at] <= joint.stored }
   claim same_spots(joints, old joints)
+  claim every at, joint in joints {
+    if joint.is_split() { (old joints)[at].is_strained_or_split() }
+  }
+
   claim ledger.made == old ledger.made and ledger.upkeep == old ledger.upkeep
   claim stored(joints) + ledger.growth()
     == stored(old joints) + (old ledger).growth() + shares.got.sum() - shares.gave.sum()
@@ -115,6 +127,13 @@ fn spend_sugar(
 fn Piece.sprout(edit self, cuts: [Spot]) {
   claim stored(@joints) == stored(old @joints) and built(@joints) == built(old @joints)
   claim if (old self).crosses_none(cuts) { @crosses_none(cuts) }
+  claim every at, joint in @joints {
+    if joint.is_split() {
+      at < (old @joints).size
+        and (old @joints)[at].spot == joint.spot
+        and (old @joints)[at].is_split()
+    }
+  }
 
   for at in 0..@joints.size {
     sprouts = @joints[at].sprout()

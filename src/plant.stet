@@ -6,6 +6,7 @@ import ./fruit { setting_age }
 import ./joint { Hitch }
 import ./order { Order }
 import ./season { Day }
+import ./spot { Spot }
 import ./vine { PlacedFruit, Vine }
 import ./weather { Percent, Weather }
 
@@ -23,6 +24,15 @@ pub fn Plant.live(edit self, day: Day, weather: Weather, orders: [Order]) -> Pag
     == result.pieces.sum(piece => piece.sugar_mg.made) + (old @vine).stored()
   claim @vine.built() == (old @vine).built() + result.pieces.sum(piece => piece.sugar_mg.growth())
 
+  // Together, these say that a fruit splits only if the last page warned of it.
+  claim every spot: Spot {
+    if @vine.is_strained(spot) { result.warns_of(spot) }
+  }
+
+  claim every spot: Spot {
+    if @vine.is_split(spot) { (old @vine).is_split(spot) or (old @vine).is_strained(spot) }
+  }
+
   var events = @carry_out_all(orders)
   today = climate.of(weather, @care, @soil)
   @soil = today.soil
@@ -39,6 +49,7 @@ pub fn Plant.live(edit self, day: Day, weather: Weather, orders: [Order]) -> Pag
 
 fn Plant.carry_out_all(edit self, orders: [Order]) -> List<Event> {
   claim @vine.stored() == (old @vine).stored() and @vine.built() == (old @vine).built()
+  claim @vine.is_no_worse_than(old @vine)
 
   var events = List<Event>()
   for order in orders {
@@ -67,6 +78,9 @@ fn grow(edit vine: Vine, today: Climate, day: Day) -> List<PieceDay> {
   claim result.sum(piece => piece.sugar_mg.spent()) + vine.stored()
     == result.sum(piece => piece.sugar_mg.made) + (old vine).stored()
   claim vine.built() == (old vine).built() + result.sum(piece => piece.sugar_mg.growth())
+  claim every spot: Spot {
+    if vine.is_split(spot) { (old vine).is_strained_or_split(spot) }
+  }
 
   water = vine.pieces.map(piece => piece.water(today))
   ledgers = vine.grow(today, day)

@@ -1,5 +1,4 @@
 import ./order { Place, Shading, Watering }
-import ./spot { Spot }
 
 fn at(name: Str) -> Spot { Spot.read(name) else panic("that's a joint") }
 

@@ -20,11 +20,33 @@ pub fn Vine.seedling() -> Vine {
   Vine { pieces: [Piece { joints: [Joint.seedling()] }], cuts: [] }
 }
 
+pub spec fn Vine.is_split(self, spot: Spot) -> Bool {
+  any piece in @pieces, joint in piece.joints { joint.spot == spot and joint.is_split() }
+}
+
+pub spec fn Vine.is_strained(self, spot: Spot) -> Bool {
+  any piece in @pieces, joint in piece.joints { joint.spot == spot and joint.is_strained() }
+}
+
+pub spec fn Vine.is_strained_or_split(self, spot: Spot) -> Bool {
+  any piece in @pieces { piece.is_strained_or_split(spot) }
+}
+
+// No order can put a fruit under strain.
+pub spec fn Vine.is_no_worse_than(self, before: Vine) -> Bool {
+  every spot: Spot {
+    if @is_strained_or_split(spot) { before.is_strained_or_split(spot) }
+  }
+}
+
 // Lives one day, and returns each piece's accounts. They balance piece by piece, so no sugar has
 // crossed a cut.
 pub fn Vine.grow(edit self, climate: Climate, day: Day) -> List<Ledger> {
   claim result.size == @pieces.size and @pieces.size == (old @pieces).size and @cuts == old @cuts
   claim every at, ledger in result { accounts_for(ledger, (old @pieces)[at], @pieces[at]) }
+  claim every spot: Spot {
+    if @is_split(spot) { (old self).is_strained_or_split(spot) }
+  }
 
   var ledgers = List<Ledger>()
   for edit piece in @pieces { ledgers.push(piece.grow(climate, day, @cuts)) }
@@ -56,6 +78,7 @@ fn Vine.find(self, spot: Spot) -> (Size, Size)? {
 
 pub fn Vine.tend(edit self, spot: Spot, job: Tending) -> Hitch? {
   claim @stored() == (old self).stored() and @built() == (old self).built() and @cuts == old @cuts
+  claim @is_no_worse_than(old self)
 
   (i, j) = @find(spot) else return :no_such_joint
   @pieces[i].joints[j].tend(job)
@@ -65,6 +88,7 @@ pub fn Vine.tend(edit self, spot: Spot, job: Tending) -> Hitch? {
 pub fn Vine.cut(edit self, spot: Spot) -> Hitch? {
   claim @cuts == if result is none { old @cuts + [spot] } else { old @cuts }
   claim @stored() == (old self).stored() and @built() == (old self).built()
+  claim @is_no_worse_than(old self)
 
   if @find(spot) is none { return :no_such_joint }
   if spot == crown or @cuts.has(spot) { return :no_stem }
