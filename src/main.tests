@@ -96,6 +96,7 @@ test "a grower sees their own seedling, and nobody else does" with scenarios {
     ann = sow("ann", season)
     expect ann.get("{season}/plant").json_at("joints")
       == `[{"at":"m0","has_tip":true,"is_rooted":true}]`
+    expect ann.get("{season}/plant/sketch").body.contains("m0   #>")
     expect sign_up("bo").get("{season}/plant").status() == 404
     expect anonymous().get("{season}/plant").status() == 401
     expect ann.post("/seasons/nonesuch/plant", `{"name":"Lost"}`).status() == 404

@@ -10,6 +10,7 @@ import ./joint { Joint }
 import ./plant { Plant }
 import ./scales { Heft }
 import ./season { Day, Name, Season }
+import ./sketch
 import ./spot { Spot }
 import ./state { database, Entry, State }
 import ./weather { Weather }
@@ -17,6 +18,7 @@ import ./weather { Weather }
 pub fn add_routes(edit router: http.Router<Text>) {
   router.write("POST /seasons/:id/plant", sow)
   router.read("GET /seasons/:id/plant", show)
+  router.read("GET /seasons/:id/plant/sketch", show_sketch)
   router.read("GET /seasons/:id/plant/diary", show_diary)
 }
 
@@ -95,6 +97,11 @@ fn sow(caller: SignedIn<Text>, request: Request, id: Str, new: NewPlant) -> Resp
 
 fn show(caller: SignedIn<Text>, request: Request, id: Str) -> PlantView {
   database.read(request, state => view(own_entry(state, caller.id, id)))
+}
+
+fn show_sketch(caller: SignedIn<Text>, request: Request, id: Str) -> Response {
+  drawn = database.read(request, state => sketch.draw(own_entry(state, caller.id, id).plant.vine))
+  http.text(200, drawn)
 }
 
 // `kind` is for programs, and `text` is for people.
