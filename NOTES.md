@@ -16,3 +16,17 @@
 5. The show ranks unsplit fruit by exact weight, and its results never change.
 6. Every plant in a season lives each day once, under the same weather.
 7. Nobody else can give my plant orders or read my diary.
+
+## Other rules
+- A day's orders are carried out in the order given, before that day's growth. They can be changed
+  until the day is worked out. One that can't be done is skipped, and the diary says why.
+- A day has at most 320 orders, and a season at most 1,000 plants.
+- A season starts now or within 366 days, and its day lasts from a second to a week. It can't be
+  changed or called off.
+- A day never lasts less than half its length, so after an outage a season catches up at double speed.
+- A grower may sow until the last day ends, and has only the days that are left. There's no second
+  seed, and the steward may enter like anyone else.
+- Equal weights share a place, as in 1, 2, 2, 4. A grower with no unsplit fruit is listed as unplaced.
+- A removed fruit can't be shown. One on a piece that has been cut off can.
+- Growers' names, their plants' names and their largest tapes are public.
+- Deleting an account deletes its plants, diaries and results. Everyone else keeps their place.

@@ -1,3 +1,112 @@
 # The Giant Pumpkin Season
 
-An idle growing contest, served as JSON over HTTP. SPEC.md describes it.
+An idle growing contest, served as JSON over HTTP. Each grower raises one pumpkin plant for 120
+days, under the same invented weather as everyone else. You leave orders, the plant lives a day at a
+time, and your diary says how it went. On show day the heaviest unsplit fruit wins.
+
+## Running it
+
+    stet build
+    STEWARD_NAME=steward STEWARD_PASSWORD='choose a password' tmp/main
+
+It listens on `HOST` and `PORT` (127.0.0.1:8080), and keeps its data in `DATA` (data/). The steward
+opens a season. A day lasts a real day unless `day_seconds` says otherwise, so this one takes ten
+minutes:
+
+    url=127.0.0.1:8080
+    field() { python3 -c "import json, sys; print(json.load(sys.stdin)['$1'])"; }
+    steward=$(curl -s $url/login --json '{"name":"steward","password":"choose a password"}' | field token)
+    id=$(curl -s $url/seasons --oauth2-bearer $steward --json '{"name":"Trial","day_seconds":5}' | field id)
+
+Then anyone can join, sow a seed and leave orders:
+
+    ann=$(curl -s $url/join --json '{"name":"ann","password":"a long password"}' | field token)
+    plant=$url/seasons/$id/plant
+    curl $plant --oauth2-bearer $ann --json '{"name":"Goliath"}'
+    curl -X PUT $plant/orders/20 --oauth2-bearer $ann \
+      --json '{"orders":[{"do":"water","litres":50},{"do":"bury","at":"m2"}]}'
+    curl $plant/diary --oauth2-bearer $ann
+    curl $plant/sketch --oauth2-bearer $ann
+
+## How to grow a giant
+
+The main vine runs from the crown, `m0`, to `m15`. Each joint after the crown has a side vine, such
+as `m7s1` to `m7s4`, and every joint has a leaf. Flowers come at `m6`, `m9`, `m12` and `m15`, and at
+`s3` on the even side vines. The sketch shows how far yours has got:
+
+              s1   s2   s3   s4
+    m0   #
+         |
+    m1   o----o----o- / o----o>
+         |
+    m2   #----o----o----@----o>
+
+    o leaf   # rooted   * flower   @ fruit   x split   > growing tip   / cut
+
+Each day a leaf makes sugar from light, warmth and water, and pays its own upkeep. The rest goes to
+the roots, tips and fruit, and most to those that are near and hungry. What nobody wants is stored.
+
+| Order | What it does |
+|-|-|
+| `{"do":"water","litres":50}` | Sets the daily watering, from 0 to 100 (30 at first). Roots work best with the soil from 65% to 90%, but the wetter it is, the faster a fruit swells. |
+| `{"do":"shade","percent":40}` | Sets the shade, from 0 to 80 (0 at first). It costs light, but cools the plant, saves water and keeps the fruit's skin supple. |
+| `{"do":"pinch","at":"m7s4"}` | Stops a tip. One that has reached the edge of the plot (`s4` or `m15`) wastes sugar until you do. |
+| `{"do":"bury","at":"m7"}` | Roots a joint that has no fruit. That costs sugar, but the crown alone can't water a full vine. |
+| `{"do":"remove","at":"m6"}` | Takes off a fruit or a flower, which leaves more for the others. |
+| `{"do":"cut","at":"m7s1"}` | Cuts the stem that leads into a joint. What's beyond lives on its own roots and leaves, if it can. |
+
+A fruit that swells faster than its skin can stretch builds up strain, by at most 20 a day. From 50
+the diary warns you each day, and at 100 it splits. No water and deep shade will slow it. Left
+alone, a plant gives about 100 kg. With one fruit, a buried main vine and an eye on the strain, it
+can pass 1,000 kg, which tapes at about 420 cm. The tape is only a guide: each seed secretly goes up
+to 5% heavy or light.
+
+## Routes
+
+| Route | Who | What |
+|-|-|-|
+| `POST /join`, `POST /login` | anyone | Take `name` and `password`, and return a bearer `token` |
+| `POST /logout`, `DELETE /me` | a member | Deleting needs `password` once the session is ten minutes old |
+| `POST /seasons` | the steward | Takes `name`, and optionally `starts_at` and `day_seconds` |
+| `GET /seasons`, `GET /seasons/:id` | anyone | `today`, when it ends, and a three-day forecast. The list pages by `from` and `limit` |
+| `GET /seasons/:id/weather` | anyone | Every day so far, and the forecast |
+| `GET /seasons/:id/tapes` | anyone | Each grower's largest tape measurement |
+| `GET /seasons/:id/results` | anyone | Places and weights in grams, once the show has been held |
+| `POST /seasons/:id/plant` | a member | Takes the plant's `name`, and sows it |
+| `GET /seasons/:id/plant`, `…/plant/sketch` | its grower | The plant as it stands, in JSON or drawn in text |
+| `PUT /seasons/:id/plant/orders/:day` | its grower | Replaces all of that day's `orders`, for today or any later day. An empty list withdraws them |
+| `GET /seasons/:id/plant/orders` | its grower | The orders that are waiting |
+| `GET /seasons/:id/plant/diary?from=1` | its grower | A page a day: weather, sugar accounts, tapes, strain and events |
+| `GET /healthz` | anyone | Whether the server is ready |
+
+A refusal looks like `{"error":"day_over","message":"That day has already ended."}`.
+
+## What's proved, and what isn't
+
+**Proved,** for any plant, orders and weather:
+- Each day, the sugar that a plant spends plus what it has left is exactly what it made plus what it
+  had stored. No store goes below zero, and all the sugar in new roots, joints and fruit was paid.
+- Those accounts balance in each piece of a cut vine by itself, and no piece has joints on both sides
+  of a cut. That relies on no tip growing into a place that has been cut, which is checked each time
+  that one grows. That water doesn't cross a cut is only tested.
+- A fruit splits only if it ended the day before under strain, and each day that ends so has a
+  warning on its page. The next day is set to end at least half a day's length later.
+- Only the code that holds the show can weigh a fruit, and it runs only once the season is over.
+- The fruit that's chosen for a grower is unsplit, and none of their unsplit fruit is heavier. Among
+  those chosen, a heavier fruit always has a better place, and equal weights share one. Gathering
+  every grower's fruit, and sending the results, are only tested.
+
+**Checked at every change to the stored data,** which is refused if one fails:
+- A split has its warning in the diary as it was already saved, and no diary is rewritten.
+- A season goes a day at a time and never early. Every plant gets a page for that day, with the
+  weather that was forecast.
+- Only its grower sows a plant or gives it orders. Results are written on show day and never edited.
+
+**Only tested:**
+- That sugar favours the near and the hungry, how sugar turns into size and weight, and that good
+  care wins.
+- That a split has two days of warnings, and that heeding the first saves the fruit.
+- That growers can't read each other's plants, orders or diaries.
+- That no day or accepted order is lost in a crash, a power cut or a race with the day's end.
+- A full season of 1,000 growers, at a day a second, by `slow/full_season.py tmp/main`. It keeps to
+  time, in about 160 MB. Finished seasons stay in memory too.
