@@ -92,9 +92,9 @@ A refusal looks like `{"error":"day_over","message":"That day has already ended.
 - A fruit splits only if it ended the day before under strain, and each day that ends so has a
   warning on its page. The next day is set to end at least half a day's length later.
 - Only the code that holds the show can weigh a fruit, and it runs only once the season is over.
-- The fruit that's chosen for a grower is unsplit, and none of their unsplit fruit is heavier. Among
-  those chosen, a heavier fruit always has a better place, and equal weights share one. Gathering
-  every grower's fruit, and sending the results, are only tested.
+- The fruit that's chosen for a grower is unsplit, and no unsplit fruit on their vine is heavier.
+  Among those chosen, a heavier fruit always has a better place, and equal weights share one.
+  Gathering every grower's fruit, and sending the results, are only tested.
 
 **Checked at every change to the stored data,** which is refused if one fails:
 - A split has its warning in the diary as it was already saved, and no diary is rewritten.
@@ -103,6 +103,7 @@ A refusal looks like `{"error":"day_over","message":"That day has already ended.
 - Only its grower sows a plant or gives it orders. Results are written on show day and never edited.
 
 **Only tested:**
+- That no sum overflows. One that did would stop the day from being saved.
 - That sugar favours the near and the hungry, how sugar turns into size and weight, and that good
   care wins.
 - That a split has two days of warnings, and that heeding the first saves the fruit.

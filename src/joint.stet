@@ -128,6 +128,9 @@ pub fn Joint.grow(edit self, gave: Mg, got: Mg, climate: Climate, day: Day, edit
   whole = max(demand.total(), 1)
   (roots, shoots) = (got * demand.roots / whole, got * demand.shoots / whole)
   fed = got * demand.fruit / whole
+
+  // So the store is never overdrawn, and that doesn't rest on a test at run time.
+  prove roots + shoots + fed <= got
   @stored = @stored - gave + got - roots - shoots - fed
   @roots += roots
   @shoot += shoots

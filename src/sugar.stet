@@ -42,6 +42,8 @@ fn hand_out(giver: Bid, bids: [Bid], edit got: [Mg]) -> Mg {
   var left = giver.offer, pull_left: Int = pulls.sum()
   for at, pull in pulls {
     invariant pull_left == pulls[at..].sum()
+
+    // Every milligram of the offer has either been handed out or is still left.
     invariant left <= giver.offer and got.sum() + left == (old got).sum() + giver.offer
 
     if pull == 0 { continue }
