@@ -1,14 +1,23 @@
 // These tests run the real server on a simulated network, disk and clock.
+import json
 import tasks
 import time
 import server/access_test { Customer }
 import server/request_search
 import server/scenarios { TestClient, anonymous, as_user, becomes_true, day, kill, start, wait }
 import server/two_worlds
+import ./luck { Luck }
 
-fn with_server(scenario: fn()) {
-  steward = ["STEWARD_NAME=steward", "STEWARD_PASSWORD=steward password"]
-  scenarios.run(main, settings: steward, scenario)
+const steward_settings: [Str] = ["STEWARD_NAME=steward", "STEWARD_PASSWORD=steward password"]
+
+fn with_server(scenario: fn()) { scenarios.run(main, settings: steward_settings, scenario) }
+
+fn with_luck(luck: Luck, scenario: fn()) {
+  scenarios.run(() => main_with(luck), settings: steward_settings, scenario)
+}
+
+fn main_with(luck: Luck) -> u8 {
+  with Random = luck { return main() }
 }
 
 fn sign_up(name: Str) -> TestClient {
@@ -215,6 +224,105 @@ test "whatever fails, an order that was taken is carried out" with scenarios {
   })
 }
 
+// One long wait would move the clock in jumps, which the season would take for outages.
+fn wait_days(days: Size) {
+  for _ in 0..days { wait(1m) }
+}
+
+const flowers: [Str] = [
+  "m2s3", "m4s3", "m6", "m6s3", "m8s3", "m9", "m10s3", "m12", "m12s3", "m14s3", "m15",
+]
+
+fn job_at(job: Str, at: Str) -> Text { "\{\"do\":\"{job}\",\"at\":\"{at}\"}" }
+
+// On each of these days, waters hard, buries the main vine, and removes the fruit that isn't
+// `kept`.
+fn force_fruit(grower: TestClient, season: Str, kept: [Str], days: [Int]) {
+  var orders: List<Text> = [`{"do":"water","litres":70}`]
+  for at in flowers {
+    if not kept.has(at) { orders.push(job_at("remove", at)) }
+  }
+
+  for main in 1..=15 { orders.push(job_at("bury", "m{main}")) }
+  for on in days {
+    expect order(grower, season, on, orders.join(",")).status() == 200
+  }
+}
+
+// The warnings and splits in a diary as it's sent, each as its day, its kind and its joint.
+fn strain_news(grower: TestClient, season: Str) -> List<(Int, Text, Text)> {
+  var news = List<(Int, Text, Text)>()
+  diary = json.parse(grower.get("{season}/plant/diary").body)
+  for page in diary.at("pages").items() {
+    for event in page.at("events").items() {
+      kind = event.at("kind").text()
+      if kind != "strain_warning" and kind != "split" { continue }
+      at = event.at("at").text()
+      words = if kind == "split" { "The fruit at {at} has split" } else { "straining at {at}," }
+      expect event.at("text").text().contains(words)
+      news.push((page.at("day").int(), kind, at))
+    }
+  }
+
+  news
+}
+
+test "a grower reads each warning before the split, and heeding it saves the fruit" with scenarios {
+  set_time_limit(120s)
+  with_luck(Luck(), () => {
+    season = open_season()
+    (ann, bo) = (sow("ann", season), sow("bo", season))
+    for grower in [ann, bo] { force_fruit(grower, season, ["m2s3", "m9"], [20, 30, 40]) }
+    wait(10s)
+    wait_days(50)
+    for grower in [ann, bo] {
+      expect strain_news(grower, season) == [(50, "strain_warning", "m2s3")]
+      expect grower.get("{season}/plant").text_at("tapes.0.at") == "m2s3"
+      expect grower.get("{season}/plant").int_at("tapes.0.strain") >= 50
+    }
+
+    // Bo eases off, and Ann carries on.
+    easing = `{"do":"water","litres":0},{"do":"shade","percent":80}`
+    expect order(bo, season, 51, easing).status() == 200
+    wait_days(15)
+    expect strain_news(ann, season) == [
+      (50, "strain_warning", "m2s3"),
+      (51, "strain_warning", "m2s3"),
+      (52, "split", "m2s3"),
+      (60, "strain_warning", "m9"),
+      (61, "strain_warning", "m9"),
+      (62, "split", "m9"),
+    ]
+
+    plant = ann.get("{season}/plant")
+    expect plant.contains(`{"at":"m9","has_tip":false,"is_rooted":false,"fruit":"split"}`)
+    expect not plant.json_at("tapes").contains("m9")
+    expect ann.get("{season}/plant/sketch").body.contains("m9   x")
+    expect strain_news(bo, season).all(((_, kind, _)) => kind != "split")
+    expect bo.get("{season}/plant").text_at("tapes.0.at") == "m2s3"
+  })
+}
+
+test "after an outage, there's still half a day to read each warning" with scenarios {
+  set_time_limit(120s)
+  with_luck(Luck(), () => {
+    season = open_season()
+    ann = sow("ann", season)
+    force_fruit(ann, season, ["m2s3", "m9"], [20, 30, 40])
+    wait(10s)
+    wait_days(49)
+    kill()
+    wait(10m)
+    start([])
+    wait(28s)
+    expect strain_news(ann, season) == [(50, "strain_warning", "m2s3")]
+    wait(30s)
+    expect strain_news(ann, season).last() == (51, "strain_warning", "m2s3")
+    wait(30s)
+    expect strain_news(ann, season).last() == (52, "split", "m2s3")
+  })
+}
+
 test "a whole season, from sowing to the show" with scenarios {
   set_time_limit(120s)
   with_server(() => {
@@ -223,12 +331,11 @@ test "a whole season, from sowing to the show" with scenarios {
 
     // Ann thins her fruit, Bo leaves his plant alone, and Cy cuts hers off at the crown.
     rivals = ["m2s3", "m4s3", "m6", "m6s3", "m8s3", "m10s3", "m12", "m12s3", "m14s3", "m15"]
-    removals = rivals.map(at => "\{\"do\":\"remove\",\"at\":\"{at}\"}").join(",")
+    removals = rivals.map(at => job_at("remove", at)).join(",")
     for on in [25, 35, 50] { expect order(ann, season, on, removals).status() == 200 }
     expect order(cy, season, 10, `{"do":"cut","at":"m1"}`).status() == 200
 
-    // One long wait would move the clock in jumps, which the season would take for outages.
-    for _ in 0..119 { wait(1m) }
+    wait_days(119)
     wait(30s)
     expect today(season) == 120
     expect ann.get("{season}/results").text_at("error") == "before_show"
@@ -269,7 +376,7 @@ fn set_up_customer(name: Str) -> Customer {
   season = "/seasons/{anonymous().get("/seasons").text_at("seasons.0.id")}"
   (grower, spare) = (sow(name, season), log_in(name))
   wait(60s)
-  jobs = ["pinch", "bury", "remove", "cut"].map(job => "\{\"do\":\"{job}\",\"at\":\"m6\"}")
+  jobs = ["pinch", "bury", "remove", "cut"].map(job => job_at(job, "m6"))
   _ = order(grower, season, 100, (jobs + [water_60, `{"do":"shade","percent":20}`]).join(","))
   Customer {
     people: [grower],

@@ -131,7 +131,16 @@ fn event_view(event: Event) -> EventView {
   EventView { kind, at, text: event.describe() }
 }
 
+spec fn PageView.tells(self, kind: Str, spot: Spot) -> Bool {
+  any event in @events { event.kind == kind and event.at == spot }
+}
+
 fn page_view(day: Int, page: Page) -> PageView {
+  // The page that's sent has just the warnings and the splits that were saved, each at its joint.
+  claim result.day == day
+  claim every spot: Spot { result.tells("strain_warning", spot) == page.warns_of(spot) }
+  claim every spot: Spot { result.tells("split", spot) == page.events.has(:split(spot)) }
+
   Page { weather, care, soil, pieces, tapes, events } = page
   PageView { day, weather, care, soil_percent: soil, pieces, tapes, events: events.map(event_view) }
 }
