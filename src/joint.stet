@@ -52,6 +52,11 @@ pub spec fn Joint.is_strained(self) -> Bool { @fruit is some(fruit) and fruit.is
 
 pub spec fn Joint.is_strained_or_split(self) -> Bool { @is_strained() or @is_split() }
 
+pub spec fn Joint.grows_toward(self, spot: Spot) -> Bool { @has_tip and @spot.leads_to(spot) }
+
+// Whether it's at this spot, or has the tip that would grow there.
+pub spec fn Joint.takes_up(self, spot: Spot) -> Bool { @spot == spot or @grows_toward(spot) }
+
 // How many leaves its roots can water, in hundredths.
 pub fn Joint.water_supply(self) -> Size { @roots * 100 / roots_per_leaf }
 
@@ -92,6 +97,7 @@ fn Joint.demand(self, climate: Climate) -> Demand {
 // is still full slacks off. Returns the joint's bid for the sharing out.
 pub fn Joint.make_sugar(edit self, climate: Climate, water: Percent, edit ledger: Ledger) -> Bid {
   claim @spot == old @spot and @fruit == old @fruit and @built() == (old self).built()
+  claim @has_tip == old @has_tip
   claim @stored + ledger.upkeep - ledger.made == old @stored + old ledger.upkeep - old ledger.made
   claim ledger.growth() == (old ledger).growth()
   claim ledger.made - old ledger.made <= if water == 0 { 0 } else { best_leaf }
@@ -123,6 +129,7 @@ pub fn Joint.grow(edit self, gave: Mg, got: Mg, climate: Climate, day: Day, edit
   claim @stored + ledger.growth() == old @stored + (old ledger).growth() + got - gave
   claim @built() - (old self).built() == ledger.growth() - (old ledger).growth()
   claim if @is_split() { (old self).is_strained_or_split() }
+  claim @has_tip == old @has_tip
 
   demand = @demand(climate)
   whole = max(demand.total(), 1)
@@ -151,6 +158,12 @@ pub fn Joint.sprout(edit self) -> List<Joint> {
       or result.all(new => new.spot.is_beyond(cut) == @spot.is_beyond(cut))
   }
 
+  // The new joints divide between them the ground that lay ahead of the tip.
+  claim every spot: Spot {
+    result.count(new => new.takes_up(spot)) + (if @grows_toward(spot) { 1 } else { 0 })
+      == if (old self).grows_toward(spot) { 1 } else { 0 }
+  }
+
   spots = @next_spots()
   if not @has_tip or spots.is_empty() or @shoot < joint_cost * spots.size { return [] }
   @shoot -= joint_cost * spots.size
@@ -174,6 +187,7 @@ pub type Tending = pinch | bury | remove
 pub fn Joint.tend(edit self, job: Tending) -> Hitch? {
   claim @spot == old @spot and @stored == old @stored and @built() == (old self).built()
   claim if @is_strained_or_split() { (old self).is_strained_or_split() }
+  claim if @has_tip { old @has_tip }
 
   has_fruit = @fruit is some(fruit) and fruit.fate is not :removed
   match job {

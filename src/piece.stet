@@ -26,6 +26,18 @@ pub spec fn Piece.crosses_none(self, cuts: [Spot]) -> Bool {
   }
 }
 
+pub spec fn Piece.grows_toward(self, spot: Spot) -> Bool {
+  @joints.any(joint => joint.grows_toward(spot))
+}
+
+// Whether it crosses none of these cuts, and never will.
+pub spec fn Piece.is_clear_of(self, cuts: [Spot]) -> Bool {
+  @crosses_none(cuts) and every cut in cuts { not @grows_toward(cut) }
+}
+
+// How many of its joints are at this spot, or growing toward it.
+pub spec fn Piece.takers(self, spot: Spot) -> Int { @joints.count(joint => joint.takes_up(spot)) }
+
 // Whether `ledger` is a true account of the day that turned `before` into `after`: all that was
 // spent had been made or stored, and all that grew was paid for.
 pub spec fn accounts_for(ledger: Ledger, before: Piece, after: Piece) -> Bool {
@@ -47,6 +59,9 @@ pub fn Piece.divided_at(self, cut: Spot) -> List<Piece> {
     part.crosses_none([cut]) and every joint in part.joints { @joints.has(joint) }
   }
 
+  claim @joints.is_empty() or every part in result { not part.joints.is_empty() }
+  claim every spot: Spot { result.sum(part => part.takers(spot)) == @takers(spot) }
+
   near = @joints.filter(joint => not joint.spot.is_beyond(cut))
   far = @joints.filter(joint => joint.spot.is_beyond(cut))
   if near.is_empty() or far.is_empty() { return [self] }
@@ -59,9 +74,14 @@ pub fn Piece.water(self, climate: Climate) -> Percent {
   min(supply / max(@joints.size * climate.thirst(), 1), 100)
 }
 
-pub fn Piece.grow(edit self, climate: Climate, day: Day, cuts: [Spot]) -> Ledger {
+pub fn Piece.grow(edit self, climate: Climate, day: Day) -> Ledger {
   claim accounts_for(result, old self, self)
-  claim if (old self).crosses_none(cuts) { @crosses_none(cuts) }
+  claim @joints.size >= old @joints.size
+  claim every cuts: List<Spot> {
+    if (old self).is_clear_of(cuts) { @is_clear_of(cuts) }
+  }
+
+  claim every spot: Spot { @takers(spot) == (old self).takers(spot) }
   claim every joint in @joints {
     if joint.is_split() { (old self).is_strained_or_split(joint.spot) }
   }
@@ -70,7 +90,7 @@ pub fn Piece.grow(edit self, climate: Climate, day: Day, cuts: [Spot]) -> Ledger
   var ledger = Ledger {}
   bids = make_sugar(edit @joints, climate, water, edit ledger)
   spend_sugar(edit @joints, sugar.share(bids), climate, day, edit ledger)
-  @sprout(cuts)
+  @sprout()
   ledger
 }
 
@@ -78,8 +98,9 @@ spec fn stored(joints: [Joint]) -> Int { joints.sum(joint => joint.stored) }
 
 spec fn built(joints: [Joint]) -> Int { joints.sum(joint => joint.built()) }
 
-spec fn same_spots(a: [Joint], b: [Joint]) -> Bool {
-  a.size == b.size and every at in 0..a.size { a[at].spot == b[at].spot }
+spec fn same_shape(a: [Joint], b: [Joint]) -> Bool {
+  a.size == b.size
+    and every at in 0..a.size { a[at].spot == b[at].spot and a[at].has_tip == b[at].has_tip }
 }
 
 fn make_sugar(
@@ -89,7 +110,7 @@ fn make_sugar(
   edit ledger: Ledger,
 ) -> List<Bid> {
   proved require ledger == Ledger {}
-  claim same_spots(joints, old joints) and built(joints) == built(old joints)
+  claim same_shape(joints, old joints) and built(joints) == built(old joints)
   claim stored(joints) + ledger.upkeep == stored(old joints) + ledger.made and ledger.growth() == 0
   claim every at, joint in joints { joint.fruit == (old joints)[at].fruit }
   claim ledger.made <= best_leaf * joints.size
@@ -109,7 +130,7 @@ fn spend_sugar(
 ) {
   proved require shares.gave.size == joints.size and shares.got.size == joints.size
   proved require every at, joint in joints { shares.gave[at] <= joint.stored }
-  claim same_spots(joints, old joints)
+  claim same_shape(joints, old joints)
   claim every at, joint in joints {
     if joint.is_split() { (old joints)[at].is_strained_or_split() }
   }
@@ -124,9 +145,14 @@ fn spend_sugar(
   }
 }
 
-fn Piece.sprout(edit self, cuts: [Spot]) {
+fn Piece.sprout(edit self) {
   claim stored(@joints) == stored(old @joints) and built(@joints) == built(old @joints)
-  claim if (old self).crosses_none(cuts) { @crosses_none(cuts) }
+  claim @joints.size >= old @joints.size
+  claim every cuts: List<Spot> {
+    if (old self).is_clear_of(cuts) { @is_clear_of(cuts) }
+  }
+
+  claim every spot: Spot { @takers(spot) == (old self).takers(spot) }
   claim every at, joint in @joints {
     if joint.is_split() {
       at < (old @joints).size
@@ -137,7 +163,6 @@ fn Piece.sprout(edit self, cuts: [Spot]) {
 
   for at in 0..@joints.size {
     sprouts = @joints[at].sprout()
-    if sprouts.any(new => cuts.has(new.spot)) { panic("only a joint that has grown can be cut") }
     @joints.append(sprouts)
   }
 }

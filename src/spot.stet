@@ -11,6 +11,24 @@ pub data Spot { main: AlongMain, side: AlongSide = 0 } where main > 0 or side ==
 
 pub const crown = Spot { main: 0 }
 
+// Every place that a vine can reach, from the crown outward.
+pub const plot: List<Spot> = all_spots()
+
+fn all_spots() -> List<Spot> {
+  var spots: List<Spot> = [crown]
+  for main in 1..=main_length {
+    for side in 0..=side_length { spots.push(Spot { main, side }) }
+  }
+
+  spots
+}
+
+pub proof fn is_in_plot(spot: Spot) {
+  claim plot.has(spot)
+
+  prove plot[max(5 * spot.main + spot.side - 4, 0)] == spot
+}
+
 pub Spot is Shown {
   fn text(self) -> Text {
     if @side == 0 { "m{@main}" } else { "m{@main}s{@side}" }
@@ -43,4 +61,9 @@ pub fn Spot.is_beyond(self, cut: Spot) -> Bool {
   }
 
   if cut.side == 0 { @main >= cut.main } else { @main == cut.main and @side >= cut.side }
+}
+
+// Whether a tip that's here would grow to `other`, given time.
+pub spec fn Spot.leads_to(self, other: Spot) -> Bool {
+  if @side == 0 { other.main > @main } else { other.main == @main and other.side > @side }
 }

@@ -6,13 +6,20 @@ import ./joint { Hitch, Joint, Tending }
 import ./ledger { Ledger }
 import ./piece { Piece, accounts_for }
 import ./season { Day }
-import ./spot { Spot, crown }
+import ./spot { Spot, crown, is_in_plot, plot }
 
 // A cut is named by the joint that its stem led into.
 pub type Vine { pub readonly pieces: List<Piece>, pub readonly cuts: List<Spot> }
   // No piece has joints on both sides of a cut.
   // allow(slow-guard): A vine has at most 76 joints.
   claim every piece in @pieces { piece.crosses_none(@cuts) }
+  // No tip is growing toward a place that has been cut.
+  // allow(slow-guard): As above.
+  claim every piece in @pieces, cut in @cuts { not piece.grows_toward(cut) }
+  // A cut leaves no piece empty.
+  claim every piece in @pieces { not piece.joints.is_empty() }
+  // No two joints are at one spot, and no tip is growing toward a spot that's taken.
+  claim every spot in plot { takers(@pieces, spot) <= 1 }
 
 pub Vine is store.Row, Equal
 
@@ -49,7 +56,7 @@ pub fn Vine.grow(edit self, climate: Climate, day: Day) -> List<Ledger> {
   }
 
   var ledgers = List<Ledger>()
-  for edit piece in @pieces { ledgers.push(piece.grow(climate, day, @cuts)) }
+  for edit piece in @pieces { ledgers.push(piece.grow(climate, day)) }
   ledgers
 }
 
@@ -58,6 +65,8 @@ spec fn stored(pieces: [Piece]) -> Int {
 }
 
 spec fn built(pieces: [Piece]) -> Int { pieces.sum(piece => piece.built()) }
+
+spec fn takers(pieces: [Piece], spot: Spot) -> Int { pieces.sum(piece => piece.takers(spot)) }
 
 pub spec fn Vine.stored(self) -> Int { stored(@pieces) }
 
@@ -92,9 +101,11 @@ pub fn Vine.cut(edit self, spot: Spot) -> Hitch? {
 
   if @find(spot) is none { return :no_such_joint }
   if spot == crown or @cuts.has(spot) { return :no_stem }
+  proof no_tip_grows_toward_a_joint(self, spot)
   var pieces = List<Piece>()
   for at, piece in @pieces {
     invariant stored(pieces) == stored(@pieces[..at]) and built(pieces) == built(@pieces[..at])
+    invariant every other: Spot { takers(pieces, other) == takers(@pieces[..at], other) }
 
     pieces.append(piece.divided_at(spot))
   }
@@ -102,6 +113,13 @@ pub fn Vine.cut(edit self, spot: Spot) -> Hitch? {
   @pieces = pieces
   @cuts.push(spot)
   none
+}
+
+proof fn no_tip_grows_toward_a_joint(vine: Vine, spot: Spot) {
+  require any piece in vine.pieces, joint in piece.joints { joint.spot == spot }
+  claim every piece in vine.pieces { not piece.grows_toward(spot) }
+
+  is_in_plot(spot)
 }
 
 // Every joint, from the crown outward.

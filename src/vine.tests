@@ -65,6 +65,19 @@ test "a stem can be cut once, and only if it has grown" {
   expect vine.cut(at("m1")) is none and vine.cut(at("m1")) == :no_stem
 }
 
+test "a vine that's cut while it's growing has one joint at a spot, and a piece for each cut" (
+  cuts: List<Spot>,
+) {
+  var vine = Vine.seedling()
+  for day in 0..40 {
+    vine.live(1)
+    for cut in cuts.first_items(day) { _ = vine.cut(cut) }
+    expect Set.of(vine.joints().map(joint => joint.spot)).size == vine.joints().size
+    expect Set.of(vine.pieces.map(piece => piece.top())) == Set.of(vine.cuts + [crown])
+    expect vine.pieces.size == vine.cuts.size + 1
+  }
+}
+
 type Step = tend(Spot, Tending) | cut(Spot) | day(Climate)
 
 test "whatever is done on one side of a cut makes no difference on the other" (
