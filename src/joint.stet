@@ -57,6 +57,8 @@ pub spec fn Joint.grows_toward(self, spot: Spot) -> Bool { @has_tip and @spot.le
 // Whether it's at this spot, or has the tip that would grow there.
 pub spec fn Joint.takes_up(self, spot: Spot) -> Bool { @spot == spot or @grows_toward(spot) }
 
+pub spec fn Joint.has_no_roots(self) -> Bool { @roots == 0 }
+
 // How many leaves its roots can water, in hundredths.
 pub fn Joint.water_supply(self) -> Size { @roots * 100 / roots_per_leaf }
 

@@ -26,6 +26,10 @@ pub spec fn Piece.crosses_none(self, cuts: [Spot]) -> Bool {
   }
 }
 
+pub spec fn Piece.has_joint_at(self, spot: Spot) -> Bool {
+  @joints.any(joint => joint.spot == spot)
+}
+
 pub spec fn Piece.grows_toward(self, spot: Spot) -> Bool {
   @joints.any(joint => joint.grows_toward(spot))
 }
@@ -59,6 +63,7 @@ pub fn Piece.divided_at(self, cut: Spot) -> List<Piece> {
     part.crosses_none([cut]) and every joint in part.joints { @joints.has(joint) }
   }
 
+  claim if @crosses_none([cut]) { result == [self] }
   claim @joints.is_empty() or every part in result { not part.joints.is_empty() }
   claim every spot: Spot { result.sum(part => part.takers(spot)) == @takers(spot) }
 
@@ -68,14 +73,19 @@ pub fn Piece.divided_at(self, cut: Spot) -> List<Piece> {
   [Piece { joints: near }, Piece { joints: far }]
 }
 
+pub spec fn Piece.has_no_roots(self) -> Bool { @joints.all(joint => joint.has_no_roots()) }
+
 // How much of the water that its leaves want its roots can find.
 pub fn Piece.water(self, climate: Climate) -> Percent {
+  claim if @has_no_roots() { result == 0 }
+
   supply = @joints.sum(joint => joint.water_supply()) * climate.uptake()
   min(supply / max(@joints.size * climate.thirst(), 1), 100)
 }
 
 pub fn Piece.grow(edit self, climate: Climate, day: Day) -> Ledger {
   claim accounts_for(result, old self, self)
+  claim if (old self).has_no_roots() { result.made == 0 }
   claim @joints.size >= old @joints.size
   claim every cuts: List<Spot> {
     if (old self).is_clear_of(cuts) { @is_clear_of(cuts) }
@@ -92,6 +102,14 @@ pub fn Piece.grow(edit self, climate: Climate, day: Day) -> Ledger {
   spend_sugar(edit @joints, sugar.share(bids), climate, day, edit ledger)
   @sprout()
   ledger
+}
+
+// The piece a day later, and that day's accounts, if there were no other piece. Claims use it to
+// say that the others make no difference.
+pub fn Piece.grown_alone(self, climate: Climate, day: Day) -> (Piece, Ledger) {
+  var piece = copy self
+  ledger = piece.grow(climate, day)
+  (piece, ledger)
 }
 
 spec fn stored(joints: [Joint]) -> Int { joints.sum(joint => joint.stored) }
@@ -113,7 +131,7 @@ fn make_sugar(
   claim same_shape(joints, old joints) and built(joints) == built(old joints)
   claim stored(joints) + ledger.upkeep == stored(old joints) + ledger.made and ledger.growth() == 0
   claim every at, joint in joints { joint.fruit == (old joints)[at].fruit }
-  claim ledger.made <= best_leaf * joints.size
+  claim ledger.made <= if water == 0 { 0 } else { best_leaf * joints.size }
   claim result.size == joints.size and every at, bid in result { bid.offer <= joints[at].stored }
 
   var bids = List<Bid>()

@@ -5,6 +5,7 @@ import ./diary { Event, Page, PieceDay, Tape }
 import ./fruit { setting_age }
 import ./joint { Hitch }
 import ./order { Order }
+import ./piece { Piece }
 import ./season { Day }
 import ./spot { Spot }
 import ./vine { PlacedFruit, Vine }
@@ -33,6 +34,17 @@ pub fn Plant.live(edit self, day: Day, weather: Weather, orders: [Order]) -> Pag
     if @vine.is_split(spot) { (old @vine).is_split(spot) or (old @vine).is_strained(spot) }
   }
 
+  // Neither water nor anything else crosses a cut. A piece that no order touches has the day that
+  // it would have had alone, and the soil that they share doesn't depend on the vine.
+  claim @soil == climate.of(weather, @care, old @soil).soil
+  claim every piece in (old @vine).pieces {
+    if orders.all(order => leaves_alone(order, piece)) {
+      any at, told in result.pieces {
+        lived_alone(piece, climate.of(weather, @care, old @soil), day, @vine.pieces[at], told)
+      }
+    }
+  }
+
   var events = @carry_out_all(orders)
   today = climate.of(weather, @care, @soil)
   @soil = today.soil
@@ -47,9 +59,29 @@ pub fn Plant.live(edit self, day: Day, weather: Weather, orders: [Order]) -> Pag
   Page { weather, care: @care, soil: @soil, pieces, tapes: @tapes(), events }
 }
 
+// Whether the order is for somewhere else than this piece. Water and shade are for the whole plot.
+spec fn leaves_alone(order: Order, piece: Piece) -> Bool {
+  match order {
+    :water(_) | :shade(_) => true
+    :pinch(place) | :bury(place) | :remove(place) => not piece.has_joint_at(place.at)
+    :cut(place) => piece.crosses_none([place.at])
+  }
+}
+
+// Whether `after`, and what the diary `told` of it, follow from `before` with no other piece's
+// help.
+spec fn lived_alone(before: Piece, today: Climate, day: Day, after: Piece, told: PieceDay) -> Bool {
+  before.grown_alone(today, day) == (after, told.sugar_mg)
+    and told.water_percent == before.water(today)
+    and (not before.has_no_roots() or (told.water_percent == 0 and told.sugar_mg.made == 0))
+}
+
 fn Plant.carry_out_all(edit self, orders: [Order]) -> List<Event> {
   claim @vine.stored() == (old @vine).stored() and @vine.built() == (old @vine).built()
-  claim @vine.is_no_worse_than(old @vine)
+  claim @vine.is_no_worse_than(old @vine) and @soil == old @soil
+  claim every piece in (old @vine).pieces {
+    if orders.all(order => leaves_alone(order, piece)) { @vine.pieces.has(piece) }
+  }
 
   var events = List<Event>()
   for order in orders {
@@ -80,6 +112,11 @@ fn grow(edit vine: Vine, today: Climate, day: Day) -> List<PieceDay> {
   claim vine.built() == (old vine).built() + result.sum(piece => piece.sugar_mg.growth())
   claim every spot: Spot {
     if vine.is_split(spot) { (old vine).is_strained_or_split(spot) }
+  }
+
+  claim result.size == vine.pieces.size and result.size == (old vine).pieces.size
+  claim every at, piece in (old vine).pieces {
+    lived_alone(piece, today, day, vine.pieces[at], result[at])
   }
 
   water = vine.pieces.map(piece => piece.water(today))

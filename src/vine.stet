@@ -51,6 +51,14 @@ pub spec fn Vine.is_no_worse_than(self, before: Vine) -> Bool {
 pub fn Vine.grow(edit self, climate: Climate, day: Day) -> List<Ledger> {
   claim result.size == @pieces.size and @pieces.size == (old @pieces).size and @cuts == old @cuts
   claim every at, ledger in result { accounts_for(ledger, (old @pieces)[at], @pieces[at]) }
+  claim every at, piece in old @pieces {
+    piece.grown_alone(climate, day) == (@pieces[at], result[at])
+  }
+
+  claim every at, piece in old @pieces {
+    if piece.has_no_roots() { result[at].made == 0 }
+  }
+
   claim every spot: Spot {
     if @is_split(spot) { (old self).is_strained_or_split(spot) }
   }
@@ -88,6 +96,7 @@ fn Vine.find(self, spot: Spot) -> (Size, Size)? {
 pub fn Vine.tend(edit self, spot: Spot, job: Tending) -> Hitch? {
   claim @stored() == (old self).stored() and @built() == (old self).built() and @cuts == old @cuts
   claim @is_no_worse_than(old self)
+  claim every piece in old @pieces { piece.has_joint_at(spot) or @pieces.has(piece) }
 
   (i, j) = @find(spot) else return :no_such_joint
   @pieces[i].joints[j].tend(job)
@@ -98,6 +107,9 @@ pub fn Vine.cut(edit self, spot: Spot) -> Hitch? {
   claim @cuts == if result is none { old @cuts + [spot] } else { old @cuts }
   claim @stored() == (old self).stored() and @built() == (old self).built()
   claim @is_no_worse_than(old self)
+  claim every piece in old @pieces {
+    if piece.crosses_none([spot]) { @pieces.has(piece) }
+  }
 
   if @find(spot) is none { return :no_such_joint }
   if spot == crown or @cuts.has(spot) { return :no_stem }
