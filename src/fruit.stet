@@ -72,5 +72,29 @@ pub fn Fruit.grow(edit self, fed: Mg, climate: Climate, day: Day) {
 
 // The way round it, to the nearest centimetre. It's squat, so a litre is 42 cm round.
 pub fn Fruit.tape_cm(self) -> Size {
-  (4.2 * F64(@millilitres).cbrt()).round().to_int() else panic("a cube root is small")
+  claim never panics
+  claim reaches(@millilitres, result) and not reaches(@millilitres, result + 1)
+
+  var reached = 0, too_long = longest_tape
+  while too_long - reached > 1 {
+    invariant 0 <= reached < too_long <= longest_tape
+    invariant reaches(@millilitres, reached) and not reaches(@millilitres, too_long)
+
+    middle = (reached + too_long) / 2
+    if reaches(@millilitres, middle) { reached = middle } else { too_long = middle }
+  }
+
+  reached
+}
+
+// No size of fruit reaches this.
+const longest_tape = 1 << 21
+
+// Whether 4.2 times the cube root of `millilitres` is at least `cm` less a half. It's worked out in
+// whole numbers, since a proof can't follow a float's cube root.
+fn reaches(millilitres: Size, cm: Int) -> Bool {
+  require 0 <= cm <= longest_tape
+
+  tenths = i128(10 * cm - 5)
+  tenths * tenths * tenths <= 42 * 42 * 42 * i128(millilitres)
 }

@@ -43,3 +43,12 @@ test "wet soil and a tanned skin each add to the strain" {
 test "the tape goes round it" {
   expect [0, 1_000, 1_000_000].map(millilitres => Fruit { millilitres }.tape_cm()) == [0, 42, 420]
 }
+
+test "the tape is the rounded cube root, on both sides of each step" {
+  for cm in 1..=3_000 {
+    step = ((F64(cm) - 0.5) / 4.2).powi(3).to_int() else panic("it's small")
+    for millilitres in [step, step + 1] {
+      expect F64(Fruit { millilitres }.tape_cm()) == (4.2 * F64(millilitres).cbrt()).round()
+    }
+  }
+}
