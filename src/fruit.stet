@@ -2,7 +2,7 @@
 // show's scales know that.
 import server/store
 import ./climate { Climate }
-import ./season { Day }
+import ./season { Day, DayCount }
 import ./sugar { Mg }
 import ./weather { Percent }
 
@@ -35,6 +35,11 @@ pub fn Fruit.has_set(self) -> Bool { @age >= setting_age }
 // The diary has a warning for each day that ends like this.
 pub fn Fruit.is_strained(self) -> Bool { @fate is :sound and @strain >= warning_strain }
 
+// Limits that no fruit passes in this many days. Its joint limits its sugar.
+pub fn Fruit.is_in_bounds(self, days: DayCount) -> Bool {
+  @age <= days and @tan <= 50 * days and @millilitres <= @sugar
+}
+
 pub fn Fruit.remove(edit self) {
   claim @fate is :removed and @sugar == old @sugar
 
@@ -43,6 +48,8 @@ pub fn Fruit.remove(edit self) {
 
 // The sugar that it could use today. That grows with its size, and tails off as it ripens.
 pub fn Fruit.demand(self, climate: Climate) -> Mg {
+  claim result <= 1_500_000 and (result == 0 or @fate is :sound)
+
   if @fate is not :sound or not @has_set() { return 0 }
   vigour = (175 - 2 * @age).clamp(15, 100)
   min(8_000 + @sugar / 4, 15_000 * vigour) * climate.comfort() / 100
@@ -57,6 +64,7 @@ pub fn Fruit.grow(edit self, fed: Mg, climate: Climate, day: Day) {
   claim @sugar == old @sugar + fed
   claim if @fate != old @fate { @fate == :split(day) and (old self).is_strained() }
   claim if old @fate is not :sound { self == old self }
+  claim if (old self).is_in_bounds(day - 1) { @is_in_bounds(day) }
 
   if @fate is not :sound { return }
   swelling = fed * (1_200 + 16 * climate.soil) / 100_000

@@ -5,9 +5,9 @@ import server/store
 import ./climate { Climate }
 import ./fruit { Fruit }
 import ./ledger { Ledger }
-import ./season { Day }
+import ./season { Day, DayCount, season_days }
 import ./spot { Spot, crown, main_length, side_length }
-import ./sugar { Bid, Mg }
+import ./sugar { Bid, Mg, most_wanted }
 import ./weather { Percent }
 
 pub const best_leaf = 26_000  // the sugar that a leaf makes on a perfect day
@@ -59,6 +59,17 @@ pub spec fn Joint.takes_up(self, spot: Spot) -> Bool { @spot == spot or @grows_t
 
 pub spec fn Joint.has_no_roots(self) -> Bool { @roots == 0 }
 
+// Limits that no joint passes in this many days. They're loose, but keep every sum from
+// overflowing.
+pub fn Joint.is_in_bounds(self, days: DayCount) -> Bool {
+  most = most_wanted * (days + 1)
+  @age <= days
+    and @stored <= most
+    and @roots <= most
+    and @shoot <= most
+    and (@fruit is not some(fruit) or (fruit.sugar <= most and fruit.is_in_bounds(days)))
+}
+
 // How many leaves its roots can water, in hundredths.
 pub fn Joint.water_supply(self) -> Size { @roots * 100 / roots_per_leaf }
 
@@ -84,6 +95,7 @@ fn Demand.total(self) -> Mg { @roots + @shoots + @fruit }
 
 fn Joint.demand(self, climate: Climate) -> Demand {
   claim result.fruit == 0 or @fruit?.fate == :sound
+  claim result.roots + result.shoots + result.fruit <= most_wanted
 
   leaves_when_grown = if @spot == crown { 36 } else if @is_rooted { 4 } else { 0 }
   roots = min(max(leaves_when_grown * roots_per_leaf - @roots, 0), 5_000 + @roots / 6)
@@ -98,12 +110,18 @@ fn Joint.demand(self, climate: Climate) -> Demand {
 // The leaf makes the day's sugar and pays the joint's upkeep, as far as it can. A leaf whose store
 // is still full slacks off. Returns the joint's bid for the sharing out.
 pub fn Joint.make_sugar(edit self, climate: Climate, water: Percent, edit ledger: Ledger) -> Bid {
+  proved require @is_in_bounds(season_days) and ledger.is_in_bounds()
+  claim never panics
+  claim ledger.upkeep - old ledger.upkeep <= best_leaf
   claim @spot == old @spot and @fruit == old @fruit and @built() == (old self).built()
   claim @has_tip == old @has_tip
   claim @stored + ledger.upkeep - ledger.made == old @stored + old ledger.upkeep - old ledger.made
   claim ledger.growth() == (old ledger).growth()
   claim ledger.made - old ledger.made <= if water == 0 { 0 } else { best_leaf }
-  claim result.offer <= @stored
+  claim result.offer <= @stored and result.is_in_bounds()
+  claim every days: DayCount {
+    if (old self).is_in_bounds(days) { @is_in_bounds(days) }
+  }
 
   lit = percent_of(percent_of(best_leaf, @vigour()), climate.brightness())
   made = min(percent_of(percent_of(lit, climate.comfort()), water), max(store_room - @stored, 0))
@@ -127,6 +145,9 @@ fn percent_of(amount: Mg, percent: Percent) -> Mg {
 // The odd milligram goes to the store.
 pub fn Joint.grow(edit self, gave: Mg, got: Mg, climate: Climate, day: Day, edit ledger: Ledger) {
   proved require gave <= @stored
+  proved require @is_in_bounds(day - 1) and got <= most_wanted and ledger.is_in_bounds()
+  claim never panics
+  claim @is_in_bounds(day) and ledger.growth() - (old ledger).growth() <= got
   claim @spot == old @spot and ledger.made == old ledger.made and ledger.upkeep == old ledger.upkeep
   claim @stored + ledger.growth() == old @stored + (old ledger).growth() + got - gave
   claim @built() - (old self).built() == ledger.growth() - (old ledger).growth()
@@ -152,12 +173,19 @@ pub fn Joint.grow(edit self, gave: Mg, got: Mg, climate: Climate, day: Day, edit
 
 // Returns the new joints, if the tip has had the sugar to build them.
 pub fn Joint.sprout(edit self) -> List<Joint> {
+  claim never panics
   claim @spot == old @spot and @stored == old @stored and @fruit == old @fruit
   claim result.sum(new => new.stored) == 0 and every new in result { not new.is_split() }
   claim @built() + result.sum(new => new.built()) == (old self).built()
   claim every cut: Spot {
     result.any(new => new.spot == cut)
       or result.all(new => new.spot.is_beyond(cut) == @spot.is_beyond(cut))
+  }
+
+  claim every days: DayCount {
+    if (old self).is_in_bounds(days) {
+      @is_in_bounds(days) and every new in result { new.is_in_bounds(days) }
+    }
   }
 
   // The new joints divide between them the ground that lay ahead of the tip.
@@ -190,6 +218,9 @@ pub fn Joint.tend(edit self, job: Tending) -> Hitch? {
   claim @spot == old @spot and @stored == old @stored and @built() == (old self).built()
   claim if @is_strained_or_split() { (old self).is_strained_or_split() }
   claim if @has_tip { old @has_tip }
+  claim every days: DayCount {
+    if (old self).is_in_bounds(days) { @is_in_bounds(days) }
+  }
 
   has_fruit = @fruit is some(fruit) and fruit.fate is not :removed
   match job {

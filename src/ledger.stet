@@ -12,4 +12,7 @@ pub data Ledger is Json {
 
 pub spec fn Ledger.growth(self) -> Int { @roots + @shoots + @fruit }
 
+// Far more than a day's accounts come to, and far less than would overflow.
+pub spec fn Ledger.is_in_bounds(self) -> Bool { @made + @spent() <= 1 << 40 }
+
 pub spec fn Ledger.spent(self) -> Int { @upkeep + @growth() }

@@ -4,11 +4,12 @@ import ./climate { Care, Climate, waterlogged_above }
 import ./diary { Event, Page, PieceDay, Tape }
 import ./fruit { setting_age }
 import ./joint { Hitch }
+import ./ledger { Ledger }
 import ./order { Order }
 import ./piece { Piece }
-import ./season { Day }
+import ./season { Day, DayCount }
 import ./spot { Spot }
-import ./vine { PlacedFruit, Vine }
+import ./vine { PlacedFruit, Vine, every_piece_fits_the_plot }
 import ./weather { Percent, Weather }
 
 const wilting_below = 60
@@ -17,10 +18,20 @@ pub type Plant { pub readonly vine: Vine, pub readonly care: Care, pub readonly 
 
 pub Plant is store.Row, Equal
 
-pub fn Plant.seedling() -> Plant { Plant { vine: Vine.seedling(), care: Care {}, soil: 55 } }
+pub fn Plant.seedling() -> Plant {
+  claim every days: DayCount { result.vine.is_in_bounds(days) }
+
+  Plant { vine: Vine.seedling(), care: Care {}, soil: 55 }
+}
 
 // Carries out the morning's orders, lives the day, and returns its page of the diary.
 pub fn Plant.live(edit self, day: Day, weather: Weather, orders: [Order]) -> Page {
+  // A panic here would stall the season for every grower. A seedling starts in bounds, and each day
+  // leaves it in bounds for the next.
+  require @vine.is_in_bounds(day - 1)
+  claim never panics
+  claim @vine.is_in_bounds(day)
+
   claim result.pieces.sum(piece => piece.sugar_mg.spent()) + @vine.stored()
     == result.pieces.sum(piece => piece.sugar_mg.made) + (old @vine).stored()
   claim @vine.built() == (old @vine).built() + result.pieces.sum(piece => piece.sugar_mg.growth())
@@ -38,10 +49,10 @@ pub fn Plant.live(edit self, day: Day, weather: Weather, orders: [Order]) -> Pag
   // it would have had alone, and the soil that they share doesn't depend on the vine.
   claim @soil == climate.of(weather, @care, old @soil).soil
   claim every piece in (old @vine).pieces {
+    felt = climate.of(weather, @care, old @soil)
     if orders.all(order => leaves_alone(order, piece)) {
-      any at, told in result.pieces {
-        lived_alone(piece, climate.of(weather, @care, old @soil), day, @vine.pieces[at], told)
-      }
+      piece.can_live(day)
+        and is_among(piece.grown_alone(felt, day), piece.water(felt), @vine, result.pieces)
     }
   }
 
@@ -68,17 +79,22 @@ spec fn leaves_alone(order: Order, piece: Piece) -> Bool {
   }
 }
 
-// Whether `after`, and what the diary `told` of it, follow from `before` with no other piece's
-// help.
-spec fn lived_alone(before: Piece, today: Climate, day: Day, after: Piece, told: PieceDay) -> Bool {
-  before.grown_alone(today, day) == (after, told.sugar_mg)
-    and told.water_percent == before.water(today)
-    and (not before.has_no_roots() or (told.water_percent == 0 and told.sugar_mg.made == 0))
+// Whether the vine has this piece, and the diary gives it these accounts and this much water.
+spec fn is_among(lived: (Piece, Ledger), water: Percent, vine: Vine, days: [PieceDay]) -> Bool {
+  opaque
+  any at, told in days {
+    vine.pieces.get(at) == lived.0 and told.sugar_mg == lived.1 and told.water_percent == water
+  }
 }
 
 fn Plant.carry_out_all(edit self, orders: [Order]) -> List<Event> {
+  claim never panics
   claim @vine.stored() == (old @vine).stored() and @vine.built() == (old @vine).built()
   claim @vine.is_no_worse_than(old @vine) and @soil == old @soil
+  claim every days: DayCount {
+    if (old @vine).is_in_bounds(days) { @vine.is_in_bounds(days) }
+  }
+
   claim every piece in (old @vine).pieces {
     if orders.all(order => leaves_alone(order, piece)) { @vine.pieces.has(piece) }
   }
@@ -107,6 +123,8 @@ fn Plant.carry_out(edit self, order: Order) -> Hitch? {
 }
 
 fn grow(edit vine: Vine, today: Climate, day: Day) -> List<PieceDay> {
+  proved require vine.is_in_bounds(day - 1)
+  claim never panics
   claim result.sum(piece => piece.sugar_mg.spent()) + vine.stored()
     == result.sum(piece => piece.sugar_mg.made) + (old vine).stored()
   claim vine.built() == (old vine).built() + result.sum(piece => piece.sugar_mg.growth())
@@ -114,13 +132,16 @@ fn grow(edit vine: Vine, today: Climate, day: Day) -> List<PieceDay> {
     if vine.is_split(spot) { (old vine).is_strained_or_split(spot) }
   }
 
-  claim result.size == vine.pieces.size and result.size == (old vine).pieces.size
-  claim every at, piece in (old vine).pieces {
-    lived_alone(piece, today, day, vine.pieces[at], result[at])
+  claim vine.is_in_bounds(day)
+  claim every piece in (old vine).pieces {
+    piece.can_live(day)
+      and is_among(piece.grown_alone(today, day), piece.water(today), vine, result)
   }
 
+  proof every_piece_fits_the_plot(vine)
   water = vine.pieces.map(piece => piece.water(today))
   ledgers = vine.grow(today, day)
+  proof every_piece_fits_the_plot(vine)
   var days = List<PieceDay>()
   for at, piece in vine.pieces {
     days.push(PieceDay {
@@ -129,6 +150,12 @@ fn grow(edit vine: Vine, today: Climate, day: Day) -> List<PieceDay> {
       sugar_mg: ledgers[at],
       stored_mg: piece.stored(),
     })
+  }
+
+  prove every at, piece in (old vine).pieces {
+    piece.can_live(day)
+      and piece.grown_alone(today, day) == (vine.pieces[at], days[at].sugar_mg)
+      and piece.water(today) == days[at].water_percent
   }
 
   days

@@ -89,8 +89,8 @@ test "a plant changes only as a day ends" {
   }) == "a plant changes only as a day ends"
 }
 
-// Ann's season on the eve of a split. Her plant has a head start, on which it was well watered,
-// given roots and left with one fruit.
+// Ann's season on the eve of a split. For its first forty days her plant was well watered, given
+// roots and left with one fruit.
 fn about_to_split() -> State {
   var state = with_season(), plant = Plant.seedling()
   for day in 1..=40 {
@@ -100,6 +100,7 @@ fn about_to_split() -> State {
     }
 
     _ = plant.live(day, winter().known_weather()[0], orders)
+    end_day(edit state)
   }
 
   state.entries.put(("ann", "s"), Entry { name: "Big", grower: "ann", sown_on: 1, plant })

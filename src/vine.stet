@@ -5,7 +5,7 @@ import ./fruit { Fruit }
 import ./joint { Hitch, Joint, Tending }
 import ./ledger { Ledger }
 import ./piece { Piece, accounts_for }
-import ./season { Day }
+import ./season { Day, DayCount }
 import ./spot { Spot, crown, is_in_plot, plot }
 
 // A cut is named by the joint that its stem led into.
@@ -39,6 +39,10 @@ pub spec fn Vine.is_strained_or_split(self, spot: Spot) -> Bool {
   any piece in @pieces { piece.is_strained_or_split(spot) }
 }
 
+pub fn Vine.is_in_bounds(self, days: DayCount) -> Bool {
+  @pieces.all(piece => piece.is_in_bounds(days))
+}
+
 // No order can put a fruit under strain.
 pub spec fn Vine.is_no_worse_than(self, before: Vine) -> Bool {
   every spot: Spot {
@@ -49,7 +53,10 @@ pub spec fn Vine.is_no_worse_than(self, before: Vine) -> Bool {
 // Lives one day, and returns each piece's accounts. They balance piece by piece, so no sugar has
 // crossed a cut.
 pub fn Vine.grow(edit self, climate: Climate, day: Day) -> List<Ledger> {
+  proved require every piece in @pieces { piece.can_live(day) }
+  claim never panics
   claim result.size == @pieces.size and @pieces.size == (old @pieces).size and @cuts == old @cuts
+  claim @is_in_bounds(day)
   claim every at, ledger in result { accounts_for(ledger, (old @pieces)[at], @pieces[at]) }
   claim every at, piece in old @pieces {
     piece.grown_alone(climate, day) == (@pieces[at], result[at])
@@ -96,6 +103,10 @@ fn Vine.find(self, spot: Spot) -> (Size, Size)? {
 pub fn Vine.tend(edit self, spot: Spot, job: Tending) -> Hitch? {
   claim @stored() == (old self).stored() and @built() == (old self).built() and @cuts == old @cuts
   claim @is_no_worse_than(old self)
+  claim every days: DayCount {
+    if (old self).is_in_bounds(days) { @is_in_bounds(days) }
+  }
+
   claim every piece in old @pieces { piece.has_joint_at(spot) or @pieces.has(piece) }
 
   (i, j) = @find(spot) else return :no_such_joint
@@ -104,6 +115,10 @@ pub fn Vine.tend(edit self, spot: Spot, job: Tending) -> Hitch? {
 
 // Cuts the stem that leads into `spot`. What's beyond it lives on, if it has roots of its own.
 pub fn Vine.cut(edit self, spot: Spot) -> Hitch? {
+  claim every days: DayCount {
+    if (old self).is_in_bounds(days) { @is_in_bounds(days) }
+  }
+
   claim @cuts == if result is none { old @cuts + [spot] } else { old @cuts }
   claim @stored() == (old self).stored() and @built() == (old self).built()
   claim @is_no_worse_than(old self)
@@ -117,6 +132,10 @@ pub fn Vine.cut(edit self, spot: Spot) -> Hitch? {
   var pieces = List<Piece>()
   for at, piece in @pieces {
     invariant stored(pieces) == stored(@pieces[..at]) and built(pieces) == built(@pieces[..at])
+    invariant every days: DayCount {
+      if @is_in_bounds(days) { pieces.all(part => part.is_in_bounds(days)) }
+    }
+
     invariant every other: Spot { takers(pieces, other) == takers(@pieces[..at], other) }
 
     pieces.append(piece.divided_at(spot))
@@ -132,6 +151,28 @@ proof fn no_tip_grows_toward_a_joint(vine: Vine, spot: Spot) {
   claim every piece in vine.pieces { not piece.grows_toward(spot) }
 
   is_in_plot(spot)
+}
+
+pub proof fn every_piece_fits_the_plot(vine: Vine) {
+  claim every piece in vine.pieces { piece.joints.size <= plot.size }
+
+  prove every piece in vine.pieces { piece.joints.size <= plot.size } by {
+    prove every joint in piece.joints { plot.has(joint.spot) } by { is_in_plot(joint.spot) }
+    prove every spot in plot { piece.takers(spot) <= 1 }
+    prove every j in 0..piece.joints.size, i in 0..j {
+      piece.joints[i].spot != piece.joints[j].spot
+    } by {
+      spec spot = piece.joints[j].spot
+      prove piece.joints[..j].count(joint => joint.takes_up(spot))
+          + piece.joints[j..].count(joint => joint.takes_up(spot))
+        == piece.takers(spot)
+      prove piece.joints[j..].count(joint => joint.takes_up(spot)) >= 1
+      prove piece.takers(spot) <= 1
+      prove piece.joints[..j].count(joint => joint.takes_up(spot)) == 0
+    }
+
+    pigeonhole(piece.joints, joint => joint.spot, plot)
+  }
 }
 
 // Every joint, from the crown outward.
