@@ -3,6 +3,7 @@ import error
 import json { Json }
 import server/http { Anyone, Request }
 import server/verbs { Verbs }
+import ./show { Placing }
 import ./spot { Spot }
 import ./state { database, Entry, EntryKey, State }
 
@@ -12,6 +13,12 @@ pub fn add_routes(edit router: http.Router<Text>) {
 }
 
 fn entries(state: State, season_id: Str) -> List<(EntryKey, Entry)> {
+  claim every key: EntryKey {
+    if key.1 == season_id and state.entries.row(key) is some(entry) { result.has((key, entry)) }
+  }
+
+  claim every row in result { row.0.1 == season_id and state.entries.row(row.0) == row.1 }
+
   state.entries.all_with_key(it => it.season, season_id).to_list()
 }
 
@@ -44,29 +51,71 @@ data UnplacedView is Json { grower: Text, plant: Text }
 data ResultsView is Json { placings: List<PlacingView> = [], unplaced: List<UnplacedView> = [] }
 
 fn show_results(_: Anyone, request: Request, id: Str) -> ResultsView {
-  database.read(request, state => {
-    if not error.found(state.seasons.get(id)).is_over() {
-      fail error.conflict("The weights are secret until show day.", code: "before_show")
-    }
+  database.read(request, state => results(state, id))
+}
 
-    var results = ResultsView {}
-    for (key, entry) in entries(state, id) {
-      if state.placings.get(key) is some(placing) {
-        results.placings.push(PlacingView {
-          place: placing.place,
-          grower: entry.grower,
-          plant: entry.name,
-          at: placing.exhibit.at,
-          tape_cm: placing.exhibit.tape_cm,
-          grams: placing.exhibit.grams,
-        })
-      } else {
-        results.unplaced.push(UnplacedView { grower: entry.grower, plant: entry.name })
+// Whether this row of the results is that grower's, with their own place, fruit and weight.
+spec fn PlacingView.is_of(self, entry: Entry, placing: Placing) -> Bool {
+  (@grower, @plant, @place) == (entry.grower, entry.name, placing.place)
+    and (@at, @tape_cm, @grams)
+      == (placing.exhibit.at, placing.exhibit.tape_cm, placing.exhibit.grams)
+}
+
+spec fn ResultsView.has(self, entry: Entry, placing: Placing?) -> Bool {
+  if placing is some(placed) {
+    any row in @placings { row.is_of(entry, placed) }
+  } else {
+    any row in @unplaced { row.grower == entry.grower and row.plant == entry.name }
+  }
+}
+
+fn results(state: State, id: Str) -> ResultsView {
+  claim succeeds == (state.seasons.row(id) is some(season) and season.is_over())
+
+  // Every grower is listed, as the show placed them.
+  claim if succeeds {
+    every grower: Text {
+      if state.entries.row((grower, id)) is some(entry) {
+        result.has(entry, state.placings.row((grower, id)))
       }
     }
+  }
 
-    results.placings.sort_by(row => (row.place, row.grower[..]))
-    results.unplaced.sort_by(row => row.grower[..])
-    results
-  })
+  // There's no other row, and the best come first.
+  claim if succeeds {
+    result.placings.size + result.unplaced.size == entries(state, id).size
+  }
+
+  claim if succeeds {
+    every at in 1..result.placings.size {
+      result.placings[at - 1].place <= result.placings[at].place
+    }
+  }
+
+  if not error.found(state.seasons.get(id)).is_over() {
+    fail error.conflict("The weights are secret until show day.", code: "before_show")
+  }
+
+  var listed = ResultsView {}
+  entered = entries(state, id)
+  for done, (key, entry) in entered {
+    invariant every seen in entered[..done] { listed.has(seen.1, state.placings.row(seen.0)) }
+
+    if state.placings.get(key) is some(placing) {
+      listed.placings.push(PlacingView {
+        place: placing.place,
+        grower: entry.grower,
+        plant: entry.name,
+        at: placing.exhibit.at,
+        tape_cm: placing.exhibit.tape_cm,
+        grams: placing.exhibit.grams,
+      })
+    } else {
+      listed.unplaced.push(UnplacedView { grower: entry.grower, plant: entry.name })
+    }
+  }
+
+  listed.placings.sort_by(row => (row.place, row.grower[..]))
+  listed.unplaced.sort_by(row => row.grower[..])
+  listed
 }

@@ -51,6 +51,12 @@ pub const database = saved_state.Database<State>.new()
 pub const steward_role = 1
 
 pub fn State.entry_keys(self, season_id: Str) -> List<EntryKey> {
+  claim every key: EntryKey {
+    result.has(key) == (key.1 == season_id and @entries.row(key) is not none)
+  }
+
+  claim result.all_distinct(key => key)
+
   @entries.all_with_key(it => it.season, season_id).keys()
 }
 
