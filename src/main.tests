@@ -6,18 +6,20 @@ import server/access_test { Customer }
 import server/request_search
 import server/scenarios { TestClient, anonymous, as_user, becomes_true, day, kill, start, wait }
 import server/two_worlds
-import ./luck { Luck }
+import ./luck { ChosenLuck, LoadedDice, Luck }
+
+with Luck = ChosenLuck {}
 
 const steward_settings: [Str] = ["STEWARD_NAME=steward", "STEWARD_PASSWORD=steward password"]
 
 fn with_server(scenario: fn()) { scenarios.run(main, settings: steward_settings, scenario) }
 
-fn with_luck(luck: Luck, scenario: fn()) {
-  scenarios.run(() => main_with(luck), settings: steward_settings, scenario)
+fn with_luck(scenario: fn()) {
+  scenarios.run(() => main_with_luck(), settings: steward_settings, scenario)
 }
 
-fn main_with(luck: Luck) -> u8 {
-  with Random = luck { return main() }
+fn main_with_luck() -> u8 {
+  with Random = LoadedDice {} { return main() }
 }
 
 fn sign_up(name: Str) -> TestClient {
@@ -269,7 +271,7 @@ fn strain_news(grower: TestClient, season: Str) -> List<(Int, Text, Text)> {
 
 test "a grower reads each warning before the split, and heeding it saves the fruit" with scenarios {
   set_time_limit(120s)
-  with_luck(Luck(), () => {
+  with_luck(() => {
     season = open_season()
     (ann, bo) = (sow("ann", season), sow("bo", season))
     for grower in [ann, bo] { force_fruit(grower, season, ["m2s3", "m9"], [20, 30, 40]) }
@@ -305,7 +307,7 @@ test "a grower reads each warning before the split, and heeding it saves the fru
 
 test "after an outage, there's still half a day to read each warning" with scenarios {
   set_time_limit(120s)
-  with_luck(Luck(), () => {
+  with_luck(() => {
     season = open_season()
     ann = sow("ann", season)
     force_fruit(ann, season, ["m2s3", "m9"], [20, 30, 40])
@@ -368,6 +370,91 @@ test "a whole season, from sowing to the show" with scenarios {
     wait(1m)
     expect anonymous().get("{season}/results").json_at("placings")
       == "[{results.json_at("placings.1")}]"
+  })
+}
+
+data Placed is json.Json {
+  place: Int,
+  grower: Text,
+  plant: Text,
+  at: Text,
+  tape_cm: Int,
+  grams: Int,
+}
+
+data Unplaced is json.Json { grower: Text, plant: Text }
+data Results is json.Json { placings: List<Placed>, unplaced: List<Unplaced> }
+
+fn results_of(season: Str) -> Results {
+  json.decode_strict<Results>(anonymous().get("{season}/results").body)
+}
+
+fn placed(place: Int, grower: Str, at: Str, tape_cm: Int, grams: Int) -> Placed {
+  Placed { place, grower, plant: "{grower}'s giant", at, tape_cm, grams }
+}
+
+fn unplaced(grower: Str) -> Unplaced { Unplaced { grower, plant: "{grower}'s giant" } }
+
+fn sow_with_heft(heft: Int, name: Str, season: Str) -> TestClient {
+  Luck.choose_heft(heft)
+  sow(name, season)
+}
+
+test "a show with split fruit, a tie and a win by one gram, beside another season's"
+    with scenarios {
+  set_time_limit(120s)
+  with_luck(() => {
+    (season, other_season) = (open_season(), open_season())
+
+    // All of Hal's and Al's fruit will split.
+    force_fruit(sow_with_heft(1_050_000, "hal", season), season, ["m9"], [20, 30, 40, 50])
+    _ = sow_with_heft(1_050_000, "bo", season)
+    al = sow_with_heft(1_040_000, "al", season)
+    force_fruit(al, season, ["m9", "m15"], [20, 30, 40, 50])
+
+    // Cy's fruit at m9 will split at 221 kg, and leave a small one that she has cut off.
+    cy = sow_with_heft(960_000, "cy", season)
+    force_fruit(cy, season, ["m9", "m15"], [20, 30, 40, 50])
+    expect order(cy, season, 63, job_at("cut", "m15")).status() == 200
+
+    // Di will have the largest tape, but the lightest seed. The other three grow alike.
+    di = sow_with_heft(950_000, "di", season)
+    force_fruit(di, season, ["m6"], [20, 30, 40])
+    for (name, heft) in [("flo", 1_000_000), ("gus", 1_000_002), ("ed", 1_000_000)] {
+      force_fruit(sow_with_heft(heft, name, season), season, ["m9"], [20, 30, 40])
+    }
+
+    Luck.choose_heft(1_000_000)
+    expect di.post("{other_season}/plant", `{"name":"di's giant"}`).status() == 201
+    wait(10s)
+    wait_days(120)
+    expect strain_news(cy, season).last() == (62, "split", "m9")
+    tapes = anonymous().get("{season}/tapes")
+    expect tapes.json_at("growers.0") == `{"grower":"di","plant":"di's giant","tape_cm":377}`
+    expect tapes.json_at("growers.5") == `{"grower":"cy","plant":"cy's giant","tape_cm":113}`
+    expect tapes.json_at("growers.6") == `{"grower":"al","plant":"al's giant"}`
+
+    // With an even heft, Bo's would weigh 85,688 g, Cy's 17,722 g and Di's 662,236 g.
+    expect results_of(season).placings == [
+      placed(1, "gus", "m15", 376, 655_098),
+      placed(2, "ed", "m15", 376, 655_097),
+      placed(2, "flo", "m15", 376, 655_097),
+      placed(4, "di", "m15", 377, 629_124),
+      placed(5, "bo", "m6", 182, 89_972),
+      placed(6, "cy", "m15", 113, 17_013),
+    ]
+
+    expect results_of(season).unplaced == [unplaced("al"), unplaced("hal")]
+    expect results_of(other_season)
+      == Results { placings: [placed(1, "di", "m6", 182, 85_688)], unplaced: [] }
+  })
+}
+
+test "a show that nobody entered has no results" with scenarios {
+  with_server(() => {
+    season = open_season()
+    wait_days(121)
+    expect results_of(season) == Results { placings: [], unplaced: [] }
   })
 }
 
