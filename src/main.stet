@@ -15,6 +15,7 @@ import ./order_routes
 import ./plot_routes
 import ./scales
 import ./season_routes
+import ./secrets
 import ./show_routes
 import ./state { database, steward_role }
 

@@ -6,7 +6,7 @@ import server/verbs { Verbs }
 import ./order { Orders }
 import ./plot_routes { own_entry, today_or_refuse }
 import ./season { Day }
-import ./state { database, OrderSheet }
+import ./state { database, OrderSheet, State }
 
 pub fn add_routes(edit router: http.Router<Text>) {
   router.write("PUT /seasons/:id/plant/orders/:day", leave)
@@ -14,33 +14,39 @@ pub fn add_routes(edit router: http.Router<Text>) {
 }
 
 data NewOrders is Json { orders: Orders }
-data DayView is Json { day: Int, orders: Orders }
+pub data DayView is Json { day: Int, orders: Orders }
 
 // An order may name a joint that hasn't grown yet, so only the diary can say whether it was
 // possible.
 fn leave(caller: SignedIn<Text>, request: Request, id: Str, day: Day, new: NewOrders) -> Response {
   database.write(request, caller, (state, tx) => {
-    _ = own_entry(state, tx.user_id, id)
-    if day < today_or_refuse(error.found(state.seasons.get(id))) {
-      fail error.conflict("That day has already ended.", code: "day_over")
-    }
-
-    if new.orders.is_empty() {
-      state.orders.remove((tx.user_id, id, day))
-    } else {
-      state.orders.put((tx.user_id, id, day), OrderSheet { orders: new.orders })
-    }
-
-    http.json_of(200, DayView { day, orders: new.orders })
+    http.json_of(200, replace_day(edit state, tx.user_id, id, day, new.orders))
   })
 }
 
-data WaitingView is Json { days: List<DayView> }
+pub fn replace_day(edit state: State, grower: Str, id: Str, day: Day, orders: Orders) -> DayView {
+  _ = own_entry(state, grower, id)
+  if day < today_or_refuse(error.found(state.seasons.get(id))) {
+    fail error.conflict("That day has already ended.", code: "day_over")
+  }
+
+  if orders.is_empty() {
+    state.orders.remove((grower, id, day))
+  } else {
+    state.orders.put((grower, id, day), OrderSheet { orders })
+  }
+
+  DayView { day, orders }
+}
+
+pub data WaitingView is Json { days: List<DayView> }
 
 fn list(caller: SignedIn<Text>, request: Request, id: Str) -> WaitingView {
-  database.read(request, state => {
-    _ = own_entry(state, caller.id, id)
-    rows = state.orders.all().under((caller.id, id)).to_list()
-    WaitingView { days: rows.map((((_, _, day), sheet)) => DayView { day, orders: sheet.orders }) }
-  })
+  database.read(request, state => waiting(state, caller.id, id))
+}
+
+pub fn waiting(state: State, grower: Str, id: Str) -> WaitingView {
+  _ = own_entry(state, grower, id)
+  rows = state.orders.all().under((grower, id)).to_list()
+  WaitingView { days: rows.map((((_, _, day), sheet)) => DayView { day, orders: sheet.orders }) }
 }

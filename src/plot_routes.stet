@@ -33,11 +33,11 @@ pub fn today_or_refuse(season: Season) -> Day {
   season.today() else fail error.conflict("The show has been held.", code: "season_over")
 }
 
-type FruitStage = flower | growing | split
+pub type FruitStage = flower | growing | split
 
-data JointView is Json { at: Spot, has_tip: Bool, is_rooted: Bool, fruit: FruitStage? }
+pub data JointView is Json { at: Spot, has_tip: Bool, is_rooted: Bool, fruit: FruitStage? }
 
-data PlantView is Json {
+pub data PlantView is Json {
   name: Text,
   sown_on: Day,
   care: Care,
@@ -78,36 +78,47 @@ data NewPlant is Json { name: Name }
 
 fn sow(caller: SignedIn<Text>, request: Request, id: Str, new: NewPlant) -> Response {
   database.write(request, caller, (state, tx) => {
-    sown_on = today_or_refuse(error.found(state.seasons.get(id)))
-    if state.entries.has((tx.user_id, id)) {
-      fail error.conflict("You already have a plant in this season.", code: "already_sown")
-    }
-
-    if state.entries.count_by(it => it.season, id) >= plots_per_season {
-      fail error.conflict("Every plot in this season is taken.", code: "season_full")
-    }
-
-    grower = tx.members.get(tx.user_id) else panic("whoever is signed in is a member")
-    entry = Entry { name: new.name, grower: grower.name, sown_on, plant: Plant.seedling() }
-    state.entries.insert((tx.user_id, id), entry)
-    state.hefts.insert((tx.user_id, id), Heft.draw())
-    Created(view(entry)).respond()
+    member = tx.members.get(tx.user_id) else panic("whoever is signed in is a member")
+    Created(enter(edit state, tx.user_id, id, member.name, new.name)).respond()
   })
 }
 
+pub fn enter(edit state: State, grower: Str, id: Str, grower_name: Str, name: Name) -> PlantView {
+  sown_on = today_or_refuse(error.found(state.seasons.get(id)))
+  if state.entries.has((grower, id)) {
+    fail error.conflict("You already have a plant in this season.", code: "already_sown")
+  }
+
+  if state.entries.count_by(it => it.season, id) >= plots_per_season {
+    fail error.conflict("Every plot in this season is taken.", code: "season_full")
+  }
+
+  entry = Entry { name, grower: grower_name, sown_on, plant: Plant.seedling() }
+  state.entries.insert((grower, id), entry)
+  state.hefts.insert((grower, id), Heft.draw())
+  view(entry)
+}
+
 fn show(caller: SignedIn<Text>, request: Request, id: Str) -> PlantView {
-  database.read(request, state => view(own_entry(state, caller.id, id)))
+  database.read(request, state => own_plant(state, caller.id, id))
+}
+
+pub fn own_plant(state: State, grower: Str, id: Str) -> PlantView {
+  view(own_entry(state, grower, id))
 }
 
 fn show_sketch(caller: SignedIn<Text>, request: Request, id: Str) -> Response {
-  drawn = database.read(request, state => sketch.draw(own_entry(state, caller.id, id).plant.vine))
-  http.text(200, drawn)
+  http.text(200, database.read(request, state => own_sketch(state, caller.id, id)))
+}
+
+pub fn own_sketch(state: State, grower: Str, id: Str) -> Text {
+  sketch.draw(own_entry(state, grower, id).plant.vine)
 }
 
 // `kind` is for programs, and `text` is for people.
-data EventView is Json { kind: Text, at: Spot?, text: Text }
+pub data EventView is Json { kind: Text, at: Spot?, text: Text }
 
-data PageView is Json {
+pub data PageView is Json {
   day: Int,
   weather: Weather,
   care: Care,
@@ -146,12 +157,14 @@ fn page_view(day: Int, page: Page) -> PageView {
 }
 
 data Since is http.Query { from: Day = 1 }
-data DiaryView is Json { pages: List<PageView> }
+pub data DiaryView is Json { pages: List<PageView> }
 
 fn show_diary(caller: SignedIn<Text>, request: Request, id: Str, since: Since) -> DiaryView {
-  database.read(request, state => {
-    _ = own_entry(state, caller.id, id)
-    rows = state.diary.all().under((caller.id, id)).from((caller.id, id, since.from)).to_list()
-    DiaryView { pages: rows.map((((_, _, day), page)) => page_view(day, page)) }
-  })
+  database.read(request, state => own_diary(state, caller.id, id, since.from))
+}
+
+pub fn own_diary(state: State, grower: Str, id: Str, from: Day) -> DiaryView {
+  _ = own_entry(state, grower, id)
+  rows = state.diary.all().under((grower, id)).from((grower, id, from)).to_list()
+  DiaryView { pages: rows.map((((_, _, day), page)) => page_view(day, page)) }
 }

@@ -50,6 +50,13 @@ pub fn Season.is_over(self) -> Bool { @days_done == season_days }
 // The weather from the first day to the end of the forecast.
 pub fn Season.known_weather(self) -> [Weather] { @weather.first_items(@days_done + forecast_days) }
 
+// Whether two seasons are alike in all but the weather after the next three days.
+pub spec fn Season.differs_only_later(self, other: Season) -> Bool {
+  (@name, @starts_at, @day_seconds, @days_done, @day_ends_at)
+      == (other.name, other.starts_at, other.day_seconds, other.days_done, other.day_ends_at)
+    and every at in 0..min(@days_done + 3, season_days) { @weather[at] == other.weather[at] }
+}
+
 // A day never lasts less than half its length. So after an outage the season catches up at double
 // speed, and there's always time to read one day's warning before the next day is worked out.
 fn Season.shortest_day(self) -> Duration { @day_length() / 2 }
@@ -66,6 +73,7 @@ pub fn Season.show_at(self) -> Moment {
 pub fn Season.end_day(edit self, now: Moment) -> Weather {
   require not @is_over()
   claim @days_done == old @days_done + 1
+  claim result == (old self).known_weather()[old @days_done] and @weather == old @weather
   claim if not @is_over() {
     @day_ends_at >= now + Duration.from_seconds(@day_seconds) / 2
   }

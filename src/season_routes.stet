@@ -5,7 +5,7 @@ import json { Json }
 import server/http { Anyone, Created, Reply, Request, Response, Staff }
 import server/verbs { Verbs }
 import ./season { Day, DaySeconds, Name, Season }
-import ./state { database }
+import ./state { database, State }
 import ./weather { Weather }
 
 pub fn add_routes(edit router: http.Router<Text>) {
@@ -15,7 +15,7 @@ pub fn add_routes(edit router: http.Router<Text>) {
   router.read("GET /seasons/:id/weather", show_weather)
 }
 
-data DatedWeather is Json { day: Int, weather: format.Flat<Weather> }
+pub data DatedWeather is Json { day: Int, weather: format.Flat<Weather> }
 
 fn dated_weather(season: Season) -> List<DatedWeather> {
   known = season.known_weather()
@@ -23,7 +23,7 @@ fn dated_weather(season: Season) -> List<DatedWeather> {
 }
 
 // `today` and `day_ends_at` are left out once the show has been held.
-data SeasonView is Json {
+pub data SeasonView is Json {
   id: Text,
   name: Text,
   starts_at: Moment,
@@ -52,23 +52,36 @@ data Wanted is http.Query { from: Text = "", limit: PageSize = 50 }
 data SeasonsView is Json { seasons: List<SeasonView>, next: Text? }
 
 fn list(_: Anyone, request: Request, wanted: Wanted) -> SeasonsView {
-  database.read(request, state => {
-    newest_first = state.seasons.all().reversed()
-    page = newest_first.page(wanted.from, wanted.limit, (id, season) => view(id, season))
-    SeasonsView { seasons: page.items, next: page.next }
-  })
+  database.read(request, state => newest_first(state, wanted))
+}
+
+fn newest_first(state: State, wanted: Wanted) -> SeasonsView {
+  // It says of a season just what `calendar` does, which secrets.stet covers.
+  claim every listed in result.seasons {
+    state.seasons.row(listed.id) is some(season) and identical(listed, view(listed.id, season))
+  }
+
+  seasons = state.seasons.all().reversed()
+  page = seasons.page(wanted.from, wanted.limit, (id, season) => view(id, season))
+  SeasonsView { seasons: page.items, next: page.next }
 }
 
 fn show(_: Anyone, request: Request, id: Str) -> SeasonView {
-  database.read(request, state => view(id, error.found(state.seasons.get(id))))
+  database.read(request, state => calendar(state, id))
 }
 
-data WeatherView is Json { days: List<DatedWeather> }
+pub fn calendar(state: State, id: Str) -> SeasonView {
+  view(id, error.found(state.seasons.get(id)))
+}
+
+pub data WeatherView is Json { days: List<DatedWeather> }
 
 fn show_weather(_: Anyone, request: Request, id: Str) -> WeatherView {
-  database.read(request, state => {
-    WeatherView { days: dated_weather(error.found(state.seasons.get(id))) }
-  })
+  database.read(request, state => weather_so_far(state, id))
+}
+
+pub fn weather_so_far(state: State, id: Str) -> WeatherView {
+  WeatherView { days: dated_weather(error.found(state.seasons.get(id))) }
 }
 
 data NewSeason is Json { name: Name, starts_at: Moment? = none, day_seconds: DaySeconds = 86_400 }

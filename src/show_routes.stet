@@ -2,6 +2,7 @@
 import error
 import json { Json }
 import server/http { Anyone, Request }
+import server/store
 import server/verbs { Verbs }
 import ./show { Placing }
 import ./spot { Spot }
@@ -23,22 +24,24 @@ fn entries(state: State, season_id: Str) -> List<(EntryKey, Entry)> {
 }
 
 // `tape_cm` is for their largest unsplit fruit, and is left out if they have none.
-data TapeView is Json { grower: Text, plant: Text, tape_cm: Int? }
-data TapesView is Json { growers: List<TapeView> }
+pub data TapeView is Json { grower: Text, plant: Text, tape_cm: Int? }
+pub data TapesView is Json { growers: List<TapeView> }
 
 fn show_tapes(_: Anyone, request: Request, id: Str) -> TapesView {
-  database.read(request, state => {
-    _ = error.found(state.seasons.get(id))
-    growers = entries(state, id).map(((_, entry)) => {
-      tape_cm = entry.plant.tapes().map(tape => tape.tape_cm).max()
-      TapeView { grower: entry.grower, plant: entry.name, tape_cm }
-    })
-
-    TapesView { growers: growers.sorted_by(row => (-(row.tape_cm else 0), row.grower[..])) }
-  })
+  database.read(request, state => tapes(state, id))
 }
 
-data PlacingView is Json {
+pub fn tapes(state: State, id: Str) -> TapesView {
+  _ = error.found(state.seasons.get(id))
+  growers = entries(state, id).map(((_, entry)) => {
+    tape_cm = entry.plant.tapes().map(tape => tape.tape_cm).max()
+    TapeView { grower: entry.grower, plant: entry.name, tape_cm }
+  })
+
+  TapesView { growers: growers.sorted_by(row => (-(row.tape_cm else 0), row.grower[..])) }
+}
+
+pub data PlacingView is Json {
   place: Int,
   grower: Text,
   plant: Text,
@@ -47,8 +50,8 @@ data PlacingView is Json {
   grams: Int,
 }
 
-data UnplacedView is Json { grower: Text, plant: Text }
-data ResultsView is Json { placings: List<PlacingView> = [], unplaced: List<UnplacedView> = [] }
+pub data UnplacedView is Json { grower: Text, plant: Text }
+pub data ResultsView is Json { placings: List<PlacingView> = [], unplaced: List<UnplacedView> = [] }
 
 fn show_results(_: Anyone, request: Request, id: Str) -> ResultsView {
   database.read(request, state => results(state, id))
@@ -69,7 +72,7 @@ spec fn ResultsView.has(self, entry: Entry, placing: Placing?) -> Bool {
   }
 }
 
-fn results(state: State, id: Str) -> ResultsView {
+pub fn results(state: State, id: Str) -> ResultsView {
   claim succeeds == (state.seasons.row(id) is some(season) and season.is_over())
 
   // Every grower is listed, as the show placed them.
@@ -96,12 +99,24 @@ fn results(state: State, id: Str) -> ResultsView {
     fail error.conflict("The weights are secret until show day.", code: "before_show")
   }
 
-  var listed = ResultsView {}
-  entered = entries(state, id)
-  for done, (key, entry) in entered {
-    invariant every seen in entered[..done] { listed.has(seen.1, state.placings.row(seen.0)) }
+  list_results(entries(state, id), state.placings)
+}
 
-    if state.placings.get(key) is some(placing) {
+fn list_results(
+  entered: [(EntryKey, Entry)],
+  placings: store.Table<EntryKey, Placing>,
+) -> ResultsView {
+  claim every row in entered { result.has(row.1, placings.row(row.0)) }
+  claim result.placings.size + result.unplaced.size == entered.size
+  claim every at in 1..result.placings.size {
+    result.placings[at - 1].place <= result.placings[at].place
+  }
+
+  var listed = ResultsView {}
+  for done, (key, entry) in entered {
+    invariant every seen in entered[..done] { listed.has(seen.1, placings.row(seen.0)) }
+
+    if placings.get(key) is some(placing) {
       listed.placings.push(PlacingView {
         place: placing.place,
         grower: entry.grower,

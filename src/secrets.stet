@@ -1,0 +1,126 @@
+// Proves that no reply gives away a seed's heft or the weather beyond the forecast, by a value, an
+// order or a refusal. Nothing calls this code. Add each new route to it.
+import ./order { Orders }
+import ./order_routes
+import ./plot_routes
+import ./season { Day, Name }
+import ./season_routes
+import ./show_routes
+import ./state { State }
+
+// Two worlds that may have any hefts at all, and any weather after each season's forecast.
+spec fn differ_only_in_secrets(one: State, other: State) -> Bool {
+  identical(other, State { ..one, seasons: other.seasons, hefts: other.hefts }) and every id: Text {
+    match (one.seasons.row(id), other.seasons.row(id)) {
+      (some(a), some(b)) => a.differs_only_later(b)
+      (a, b) => a is none and b is none
+    }
+  }
+}
+
+type Outcome<T, E> = replied(T) | refused(E)
+
+// Whether a route tells the caller the same in both worlds, be that a reply or a refusal.
+inline fn same<T, E>(
+  edit one: State,
+  edit other: State,
+  route: fn(edit State) -> T fails E,
+) -> ProofOnly<Bool> {
+  first = outcome(() => route(edit one))
+  second = outcome(() => route(edit other))
+  proof_only(identical(first, second))
+}
+
+fn outcome<T, E>(route: fn() -> T fails E) -> Outcome<T, E> {
+  :replied(route() catch refusal { return :refused(refusal) })
+}
+
+pub fn calendar(edit one: State, edit other: State, id: Str) -> ProofOnly<Bool> fails nothing {
+  proved require differ_only_in_secrets(one, other)
+  claim result
+
+  same(edit one, edit other, state => season_routes.calendar(state, id))
+}
+
+pub fn weather(edit one: State, edit other: State, id: Str) -> ProofOnly<Bool> fails nothing {
+  proved require differ_only_in_secrets(one, other)
+  claim result
+
+  same(edit one, edit other, state => season_routes.weather_so_far(state, id))
+}
+
+pub fn tapes(edit one: State, edit other: State, id: Str) -> ProofOnly<Bool> fails nothing {
+  proved require differ_only_in_secrets(one, other)
+  claim result
+
+  same(edit one, edit other, state => show_routes.tapes(state, id))
+}
+
+// The results come from the placings, which there are none of until the show.
+pub fn results(edit one: State, edit other: State, id: Str) -> ProofOnly<Bool> fails nothing {
+  proved require differ_only_in_secrets(one, other)
+  claim result
+
+  same(edit one, edit other, state => show_routes.results(state, id))
+}
+
+pub fn plant(edit one: State, edit other: State, grower: Str, id: Str) -> ProofOnly<Bool>
+    fails nothing {
+  proved require differ_only_in_secrets(one, other)
+  claim result
+
+  same(edit one, edit other, state => plot_routes.own_plant(state, grower, id))
+}
+
+pub fn sketch(edit one: State, edit other: State, grower: Str, id: Str) -> ProofOnly<Bool>
+    fails nothing {
+  proved require differ_only_in_secrets(one, other)
+  claim result
+
+  same(edit one, edit other, state => plot_routes.own_sketch(state, grower, id))
+}
+
+pub fn diary(edit one: State, edit other: State, grower: Str, id: Str, from: Day) -> ProofOnly<Bool>
+    fails nothing {
+  proved require differ_only_in_secrets(one, other)
+  claim result
+
+  same(edit one, edit other, state => plot_routes.own_diary(state, grower, id, from))
+}
+
+pub fn waiting_orders(edit one: State, edit other: State, grower: Str, id: Str) -> ProofOnly<Bool>
+    fails nothing {
+  proved require differ_only_in_secrets(one, other)
+  claim result
+
+  same(edit one, edit other, state => order_routes.waiting(state, grower, id))
+}
+
+pub fn new_orders(
+  edit one: State,
+  edit other: State,
+  grower: Str,
+  id: Str,
+  day: Day,
+  orders: Orders,
+) -> ProofOnly<Bool> fails nothing {
+  proved require differ_only_in_secrets(one, other)
+  claim result
+
+  same(edit one, edit other, state => order_routes.replace_day(edit state, grower, id, day, orders))
+}
+
+// Each world draws a heft of its own, so this covers the seed that's being sown too.
+pub fn sowing(
+  edit one: State,
+  edit other: State,
+  grower: Str,
+  id: Str,
+  grower_name: Str,
+  name: Name,
+) -> ProofOnly<Bool> fails nothing {
+  proved require differ_only_in_secrets(one, other)
+  claim result
+
+  same(edit one, edit other, state => plot_routes.enter(edit state, grower, id, grower_name, name))
+}
