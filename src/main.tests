@@ -509,6 +509,109 @@ test "nobody else can tell what orders Ann has left" with scenarios {
   })
 }
 
+// Returns the path of a season that starts at 09:01, so that two of them keep the same times.
+fn open_twin_season(weather_seed: Int) -> Text {
+  Luck.choose_weather(weather_seed)
+  body = `{"name":"Twin","starts_at":"2027-03-01T09:01:00Z","day_seconds":60}`
+  "/seasons/{log_in("steward").post("/seasons", body).text_at("id")}"
+}
+
+// All that these people are told by reading about a season or trying to change it, but for its id.
+fn all_told(people: [TestClient], season: Str) -> List<Text> {
+  var told = List<Text>()
+  for person in people {
+    var replies: List<scenarios.Reply> = [person.post("{season}/plant", `{"name":"Goliath"}`)]
+    for on in [1, 120] {
+      replies.push(order(person, season, on, job_at("bury", "m1")))
+    }
+
+    for (method, path) in scenarios.served_routes() {
+      if method == "GET" and path.strip_prefix("/seasons/:id") is some(rest) {
+        replies.push(person.get("{season}{rest}"))
+      }
+    }
+
+    for reply in replies { told.push("{reply.status()} {reply.body}") }
+    for listed in json.parse(person.get("/seasons").body).at("seasons").items() {
+      if season.ends_with(listed.at("id").text()) { told.push(listed.json().text()) }
+    }
+  }
+
+  told.map(text => text.replace(season.trim_prefix("/seasons/"), ""))
+}
+
+test "until the show, nobody can tell whether Ann's seed is light or heavy" with scenarios {
+  set_time_limit(120s)
+  with_luck(() => {
+    (light, heavy) = (open_twin_season(1), open_twin_season(1))
+    (ann, bo) = (sign_up("ann"), sign_up("bo"))
+    Luck.choose_heft(950_000)
+    told = all_told([ann], light)
+    Luck.choose_heft(1_050_000)
+    expect all_told([ann], heavy) == told
+
+    // The others' plants grow just as Ann's does, so only its heft could put it ahead or behind.
+    Luck.choose_heft(1_000_000)
+    people = [ann, bo, log_in("steward"), anonymous()]
+    expect all_told(people, light) == all_told(people, heavy)
+    wait(70s)
+    for days in [1, 40, 78] {
+      wait_days(days)
+      expect all_told(people, light) == all_told(people, heavy)
+    }
+
+    expect today(light) == 120
+    wait_days(1)
+    expect results_of(light).placings.map(row => row.grower) == ["bo", "steward", "ann"]
+    expect results_of(heavy).placings.map(row => row.grower) == ["ann", "bo", "steward"]
+  })
+}
+
+test "nobody can tell what the weather will be after the forecast" with scenarios {
+  with_luck(() => {
+    // These two seasons have the same weather for four days, and not on the fifth.
+    (one, other) = (open_twin_season(7_469), open_twin_season(46_486))
+    people = [sign_up("ann"), log_in("steward"), anonymous()]
+    for pause in [0s, 70s, 1m] {
+      wait(pause)
+      expect all_told(people, one) == all_told(people, other)
+    }
+
+    expect today(one) == 2
+    wait_days(1)
+    expect anonymous().get(one).json_at("forecast.2")
+      != anonymous().get(other).json_at("forecast.2")
+  })
+}
+
+// A route that fails this has to be added to secrets.stet, and perhaps to `all_told`, and then
+// here.
+test "the proofs and tests of the secrets know every route" with scenarios {
+  with_server(() => {
+    expect Set.of(scenarios.served_routes().map(((method, path)) => "{method} {path}")) == Set.of(
+      [
+        "GET /healthz",
+        "POST /join",
+        "POST /login",
+        "POST /logout",
+        "DELETE /me",
+        "POST /seasons",
+        "GET /seasons",
+        "GET /seasons/:id",
+        "GET /seasons/:id/weather",
+        "GET /seasons/:id/tapes",
+        "GET /seasons/:id/results",
+        "POST /seasons/:id/plant",
+        "GET /seasons/:id/plant",
+        "GET /seasons/:id/plant/sketch",
+        "GET /seasons/:id/plant/diary",
+        "GET /seasons/:id/plant/orders",
+        "PUT /seasons/:id/plant/orders/:day",
+      ].map(route => "{route}")
+    )
+  })
+}
+
 test "an old session needs the password to delete the account" with scenarios {
   with_server(() => {
     ann = sign_up("ann")
