@@ -9,3 +9,4 @@ limits src/main.stet
   // Only the show looks at a seed's heft, and only the daily job holds the show.
   only src/show may use src/scales.stet except src/scales.Heft.draw
   only src/daily may use src/show.stet
+  nobody may use saved_state.Tx.skip_proof

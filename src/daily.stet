@@ -2,8 +2,11 @@
 import server/http
 import server/jobs
 import server/saved_state { Tx }
+import ./plant { splits_only_from_strain, warns_of_all_strain }
+import ./season { Day }
 import ./show { Exhibit }
-import ./state { database, EntryKey, State }
+import ./state { database, DayKey, EntryKey, State }
+import ./weather { Weather }
 
 pub fn add_job(edit router: http.Router<Text>) {
   router.background(() => jobs.when_due(database, s => s.seasons.times(it => it.day_ends), end_day))
@@ -15,15 +18,76 @@ pub fn end_day(edit state: State, edit tx: Tx, season_id: Str) {
   day = season.today() else panic("a season that's over is never due")
   weather = season.end_day(tx.now)
   state.seasons.put(season_id, season)
-  for (grower, _) in state.entry_keys(season_id) {
-    var entry = state.entries.get((grower, season_id)) else panic("the index has just listed it")
-    orders = state.orders.get((grower, season_id, day))?.orders else []
-    state.diary.insert((grower, season_id, day), entry.plant.live(day, weather, orders))
-    state.orders.remove((grower, season_id, day))
-    state.entries.put((grower, season_id), entry)
+  grow_plants(edit state, season_id, day, weather)
+  if season.is_over() { hold_show(edit state, season_id) }
+}
+
+fn grow_plants(edit state: State, season_id: Str, day: Day, weather: Weather) {
+  claim identical(state, State {
+    ..old state,
+    entries: state.entries,
+    orders: state.orders,
+    diary: state.diary,
+  })
+
+  claim every key: EntryKey {
+    if key.1 == season_id and (old state).entries.row(key) is not none {
+      has_lived(old state, state, key, day, weather)
+    } else {
+      state.entries.row(key) == (old state).entries.row(key)
+    }
   }
 
-  if season.is_over() { hold_show(edit state, season_id) }
+  claim every key: DayKey {
+    (key.1 == season_id and key.2 == day and (old state).entries.row((key.0, key.1)) is not none)
+      or (state.diary.row(key) == (old state).diary.row(key)
+        and state.orders.row(key) == (old state).orders.row(key))
+  }
+
+  keys = state.entry_keys(season_id)
+  for done, key in keys {
+    invariant identical(state, State {
+      ..old state,
+      entries: state.entries,
+      orders: state.orders,
+      diary: state.diary,
+    })
+
+    invariant every other: EntryKey {
+      if keys[..done].has(other) {
+        has_lived(old state, state, other, day, weather)
+      } else {
+        state.entries.row(other) == (old state).entries.row(other)
+      }
+    }
+
+    invariant every other: DayKey {
+      (other.2 == day and keys[..done].has((other.0, other.1)))
+        or (state.diary.row(other) == (old state).diary.row(other)
+          and state.orders.row(other) == (old state).orders.row(other))
+    }
+
+    page_key: DayKey = (key.0, key.1, day)
+    var entry = state.entries.get(key) else panic("the index has just listed it")
+    orders = state.orders.get(page_key)?.orders else []
+    state.diary.insert(page_key, entry.plant.live(day, weather, orders))
+    state.orders.remove(page_key)
+    state.entries.put(key, entry)
+  }
+}
+
+// Whether this plant has lived the day, used up its orders and been given its page.
+spec fn has_lived(before: State, after: State, key: EntryKey, day: Day, weather: Weather) -> Bool {
+  page_key: DayKey = (key.0, key.1, day)
+  before.entries.row(key) is some(was)
+    and after.entries.row(key) is some(now)
+    and before.diary.row(page_key) is none
+    and after.diary.row(page_key) is some(page)
+    and after.orders.row(page_key) is none
+    and page.weather == weather
+    and now.plant.vine.is_in_bounds(day)
+    and warns_of_all_strain(page, now.plant.vine)
+    and splits_only_from_strain(was.plant.vine, now.plant.vine)
 }
 
 // This is the only place where a fruit is weighed, as a claim in main.stet says.

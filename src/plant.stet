@@ -20,6 +20,7 @@ pub Plant is store.Row, Equal
 
 pub fn Plant.seedling() -> Plant {
   claim every days: DayCount { result.vine.is_in_bounds(days) }
+  claim result.vine.has_no_strain()
 
   Plant { vine: Vine.seedling(), care: Care {}, soil: 55 }
 }
@@ -37,13 +38,8 @@ pub fn Plant.live(edit self, day: Day, weather: Weather, orders: [Order]) -> Pag
   claim @vine.built() == (old @vine).built() + result.pieces.sum(piece => piece.sugar_mg.growth())
 
   // Together, these say that a fruit splits only if the last page warned of it.
-  claim every spot: Spot {
-    if @vine.is_strained(spot) { result.warns_of(spot) }
-  }
-
-  claim every spot: Spot {
-    if @vine.is_split(spot) { (old @vine).is_split(spot) or (old @vine).is_strained(spot) }
-  }
+  claim warns_of_all_strain(result, @vine) and splits_only_from_strain(old @vine, @vine)
+  claim result.weather == weather
 
   // Neither water nor anything else crosses a cut. A piece that no order touches has the day that
   // it would have had alone, and the soil that they share doesn't depend on the vine.
@@ -68,6 +64,20 @@ pub fn Plant.live(edit self, day: Day, weather: Weather, orders: [Order]) -> Pag
 
   events.append(@vine.fruit().filter_map(placed => fruit_news(placed, day)))
   Page { weather, care: @care, soil: @soil, pieces, tapes: @tapes(), events }
+}
+
+pub spec fn warns_of_all_strain(page: Page, vine: Vine) -> Bool {
+  opaque
+  every spot: Spot {
+    if vine.is_strained(spot) { page.warns_of(spot) }
+  }
+}
+
+pub spec fn splits_only_from_strain(before: Vine, after: Vine) -> Bool {
+  opaque
+  every spot: Spot {
+    if after.is_split(spot) { before.is_split(spot) or before.is_strained(spot) }
+  }
 }
 
 // Whether the order is for somewhere else than this piece. Water and shade are for the whole plot.

@@ -3,7 +3,7 @@ import server/saved_state { Tx }
 import server/store
 import ./diary { Page }
 import ./order { Orders }
-import ./plant { Plant }
+import ./plant { Plant, warns_of_all_strain }
 import ./scales { Heft }
 import ./season { Day, Name, Season }
 import ./show { Placing }
@@ -60,6 +60,29 @@ pub fn State.entry_keys(self, season_id: Str) -> List<EntryKey> {
   @entries.all_with_key(it => it.season, season_id).keys()
 }
 
+// What every change keeps true of the stored data, so that the next day can always be worked out.
+pub spec fn State.is_valid(self) -> Bool {
+  (every key: EntryKey { @is_valid_plot(key) }) and every key: DayKey {
+    @diary.row(key) is none or (@seasons.row(key.1) is some(season) and key.2 <= season.days_done)
+  }
+}
+
+// A plant has a season and a heft, is within the bounds for its days, has a warning on its last
+// page for any strain, and isn't placed before the show.
+spec fn State.is_valid_plot(self, key: EntryKey) -> Bool {
+  entry = @entries.row(key) else return @hefts.row(key) is none and @placings.row(key) is none
+  season = @seasons.row(key.1) else return false
+  vine = entry.plant.vine
+  @hefts.row(key) is not none
+    and vine.is_in_bounds(season.days_done)
+    and (vine.has_no_strain()
+      or (@diary.row((key.0, key.1, season.days_done)) is some(page)
+        and warns_of_all_strain(page, vine)))
+    and (season.is_over() or @placings.row(key) is none)
+}
+
+pub proof fn a_new_server_is_valid() { claim State {}.is_valid() }
+
 // Deletes what a grower leaves behind. The library calls it as that member.
 pub fn State.remove_member(edit self, edit tx: Tx, _member_id: Str) {
   // A new table won't compile until it's listed here.
@@ -74,5 +97,17 @@ pub fn State.remove_member(edit self, edit tx: Tx, _member_id: Str) {
 pub State is saved_state.Stored {
   keeps_members = true
 
-  fn rules(before: State, after: State, edit tx: Tx) { state_rules.check(before, after, edit tx) }
+  fn rules(before: State, after: State, edit tx: Tx) {
+    // A new table won't compile until it's listed here.
+    State { seasons: _, entries: _, orders: _, diary: _, hefts: _, placings: _ } = after
+
+    state_rules.check_seasons(before, after, edit tx)
+    state_rules.check_plants(before, after, edit tx)
+    state_rules.check_orders(before, after, edit tx)
+    state_rules.check_diary(before, after, edit tx)
+    state_rules.check_show(before, after, edit tx)
+    if not tx.skips_proof {
+      proved require if before.is_valid() { after.is_valid() }
+    }
+  }
 }

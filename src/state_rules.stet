@@ -1,27 +1,17 @@
 // The rules that every change to the stored data has to pass, whichever route or job made it. If
-// one is broken, nothing is saved.
+// one is broken, nothing is saved. A `proved require` says that no route or job can break it.
 import server/saved_state { Tx }
 import ./season { Day, season_days }
 import ./spot { Spot }
 import ./state { Entry, State, steward_role }
 
-pub fn check(before: State, after: State, edit tx: Tx) {
-  // A new table won't compile until it's listed here.
-  State { seasons: _, entries: _, orders: _, diary: _, hefts: _, placings: _ } = after
-
-  check_seasons(before, after, edit tx)
-  check_plants(before, after, edit tx)
-  check_orders(before, after, edit tx)
-  check_diary(before, after, edit tx)
-  check_show(before, after, edit tx)
-}
-
-fn check_seasons(before: State, after: State, edit tx: Tx) {
+pub fn check_seasons(before: State, after: State, edit tx: Tx) {
   opened_by_steward = after.seasons.all_changes(before.seasons, (_, was, _) => {
     was is not none or tx.role >= steward_role
   })
 
-  tx.guard_rule("only a steward opens a season", opened_by_steward)
+  kept_opened_by_steward = tx.keeps_rule("only a steward opens a season", opened_by_steward)
+  proved require kept_opened_by_steward
 
   one_day_at_a_time = after.seasons.all_changes(before.seasons, (_, was, now) => match (was, now) {
     (some(earlier), some(later)) =>
@@ -30,6 +20,7 @@ fn check_seasons(before: State, after: State, edit tx: Tx) {
     (_, none) => false
   })
 
+  // This isn't proved, since it's the job library that waits until a day is due.
   tx.guard_rule("a season goes a day at a time, and never early", one_day_at_a_time)
 
   nobody_left_out = after.seasons.all_changes(before.seasons, (id, _, _) => {
@@ -38,22 +29,27 @@ fn check_seasons(before: State, after: State, edit tx: Tx) {
   })
 
   tx.guard_rule("every plant lives each day of its season", nobody_left_out)
+  if not tx.skips_proof {
+    proved require if before.is_valid() { nobody_left_out }
+  }
 }
 
 fn days_done(state: State, season_id: Str) -> Int { state.seasons.get(season_id)?.days_done else 0 }
 
-fn check_plants(before: State, after: State, edit tx: Tx) {
+pub fn check_plants(before: State, after: State, edit tx: Tx) {
   only_own_plant = after.entries.all_changes(before.entries, ((grower, _), was, now) => {
     grower == tx.user_id or (was is not none and now is not none)
   })
 
-  tx.guard_rule("only its grower sows or removes a plant", only_own_plant)
+  kept_only_own_plant = tx.keeps_rule("only its grower sows or removes a plant", only_own_plant)
+  proved require kept_only_own_plant
 
   only_overnight = after.entries.all_changes(before.entries, ((_, id), was, now) => {
     was is none or now is none or days_done(after, id) > days_done(before, id)
   })
 
-  tx.guard_rule("a plant changes only as a day ends", only_overnight)
+  kept_only_overnight = tx.keeps_rule("a plant changes only as a day ends", only_overnight)
+  proved require kept_only_overnight
 
   // This looks in the diary as it was saved before the change, where the grower could read it.
   warned_first = after.entries.all_changes(before.entries, ((grower, id), was, now) => {
@@ -63,34 +59,44 @@ fn check_plants(before: State, after: State, edit tx: Tx) {
   })
 
   tx.guard_rule("a fruit splits only after a warning in the diary", warned_first)
+  if not tx.skips_proof {
+    proved require if before.is_valid() { warned_first }
+  }
 }
 
 fn split_spots(entry: Entry?) -> List<Spot> {
+  claim every spot: Spot {
+    result.has(spot) == (entry is some(sown) and sown.plant.vine.is_split(spot))
+  }
+
   joints = (entry else return []).plant.vine.pieces.flat_map(piece => piece.joints)
   joints.filter_map(joint => if joint.fruit?.fate is some(:split(_)) { joint.spot } else { none })
 }
 
-fn check_orders(before: State, after: State, edit tx: Tx) {
+pub fn check_orders(before: State, after: State, edit tx: Tx) {
   // The daily job clears the orders of the day that it has ended.
   only_own_orders = after.orders.all_changes(before.orders, ((grower, id, day), _, now) => {
     grower == tx.user_id or (now is none and day <= days_done(after, id))
   })
 
-  tx.guard_rule("only its grower gives a plant orders", only_own_orders)
+  kept_only_own_orders = tx.keeps_rule("only its grower gives a plant orders", only_own_orders)
+  proved require kept_only_own_orders
 
   in_time = after.orders.all_changes(before.orders, ((_, id, day), _, now) => {
     now is none or day > days_done(after, id)
   })
 
-  tx.guard_rule("no order is taken for a day that has ended", in_time)
+  kept_in_time = tx.keeps_rule("no order is taken for a day that has ended", in_time)
+  proved require kept_in_time
 }
 
-fn check_diary(before: State, after: State, edit tx: Tx) {
+pub fn check_diary(before: State, after: State, edit tx: Tx) {
   never_rewritten = after.diary.all_changes(before.diary, ((grower, _, _), was, now) => {
     was is none or (now is none and grower == tx.user_id)
   })
 
-  tx.guard_rule("a diary is never rewritten", never_rewritten)
+  kept_never_rewritten = tx.keeps_rule("a diary is never rewritten", never_rewritten)
+  proved require kept_never_rewritten
 
   same_weather = after.diary.all_changes(before.diary, ((_, id, day), _, now) => {
     page = now else return true
@@ -98,20 +104,27 @@ fn check_diary(before: State, after: State, edit tx: Tx) {
     season.today() == Day.of(day) and season.known_weather().get(day - 1) == page.weather
   })
 
-  tx.guard_rule("a new page has the day's weather, as it was forecast", same_weather)
+  kept_same_weather =
+    tx.keeps_rule("a new page has the day's weather, as it was forecast", same_weather)
+  proved require kept_same_weather
 }
 
-fn check_show(before: State, after: State, edit tx: Tx) {
+pub fn check_show(before: State, after: State, edit tx: Tx) {
   heft_is_fixed = after.hefts.all_changes(before.hefts, (key, _, _) => {
     before.entries.has(key) != after.entries.has(key)
   })
 
   tx.guard_rule("a seed's heft is fixed when it's sown", heft_is_fixed)
+  if not tx.skips_proof {
+    proved require if before.is_valid() { heft_is_fixed }
+  }
 
   results_are_final = after.placings.all_changes(before.placings, ((grower, id), _, now) => {
     if now is none { return grower == tx.user_id }
     days_done(before, id) < season_days and days_done(after, id) == season_days
   })
 
-  tx.guard_rule("results are written on show day, and never changed", results_are_final)
+  kept_results_are_final =
+    tx.keeps_rule("results are written on show day, and never changed", results_are_final)
+  proved require kept_results_are_final
 }

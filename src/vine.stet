@@ -35,6 +35,10 @@ pub spec fn Vine.is_strained(self, spot: Spot) -> Bool {
   any piece in @pieces, joint in piece.joints { joint.spot == spot and joint.is_strained() }
 }
 
+pub spec fn Vine.has_no_strain(self) -> Bool {
+  every spot: Spot { not @is_strained(spot) }
+}
+
 pub spec fn Vine.is_strained_or_split(self, spot: Spot) -> Bool {
   any piece in @pieces { piece.is_strained_or_split(spot) }
 }
