@@ -2,6 +2,7 @@
 import server/http
 import server/jobs
 import server/saved_state { Tx }
+import server/store
 import ./plant { splits_only_from_strain, warns_of_all_strain }
 import ./season { Day }
 import ./show { Exhibit }
@@ -74,6 +75,27 @@ fn grow_plants(edit state: State, season_id: Str, day: Day, weather: Weather) {
     state.orders.remove(page_key)
     state.entries.put(key, entry)
   }
+}
+
+// No plant can stall its season. The exceptions are the store's checks on itself. Nothing calls
+// this.
+pub fn growing_never_panics(edit state: State, season_id: Str, day: Day, weather: Weather) {
+  proved require state.is_valid() and state.seasons.row(season_id)?.days_done == day - 1
+  claim never panics except [
+    store.panic_key_has_wrong_type,
+    store.panic_row_is_left_out,
+    store.panic_index_is_not_built,
+    store.RawIndexes.check_has_all_entries,
+    store.panic_too_many_rows,
+  ]
+
+  prove every key: EntryKey {
+    if key.1 == season_id and state.entries.row(key) is some(entry) {
+      entry.plant.vine.is_in_bounds(day - 1) and state.diary.row((key.0, key.1, day)) is none
+    }
+  }
+
+  grow_plants(edit state, season_id, day, weather)
 }
 
 // Whether this plant has lived the day, used up its orders and been given its page.

@@ -1,6 +1,7 @@
 // Show day: choosing each grower's fruit, and placing them.
 import ./plant { Plant }
 import ./scales { Heft }
+import ./season { season_days }
 import ./spot { Spot }
 import ./vine { PlacedFruit }
 
@@ -29,8 +30,17 @@ pub fn exhibit(plant: Plant, heft: Heft) -> Exhibit? {
   Exhibit { at, tape_cm: fruit.tape_cm(), grams: heft.weigh(fruit) }
 }
 
+// No fruit that a season can grow is too much for the scales. Nothing calls this.
+pub fn weighing_never_panics(plant: Plant, heft: Heft) {
+  proved require plant.vine.is_in_bounds(season_days)
+  claim never panics
+
+  _ = exhibit(plant, heft)
+}
+
 // Places each exhibit. Those that weigh the same to the gram share a place, as in 1, 2, 2, 4.
 pub fn place(exhibits: [Exhibit]) -> List<Placing> {
+  claim never panics
   claim result.size == exhibits.size
   claim every at, placing in result { placing.exhibit == exhibits[at] }
   claim every a in result {
