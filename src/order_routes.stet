@@ -46,6 +46,13 @@ fn list(caller: SignedIn<Text>, request: Request, id: Str) -> WaitingView {
 }
 
 pub fn waiting(state: State, grower: Str, id: Str) -> WaitingView {
+  // It sends nobody else's orders.
+  claim if succeeds {
+    every sent in result.days {
+      state.orders.row((grower, id, sent.day))?.orders == sent.orders
+    }
+  }
+
   _ = own_entry(state, grower, id)
   rows = state.orders.all().under((grower, id)).to_list()
   WaitingView { days: rows.map((((_, _, day), sheet)) => DayView { day, orders: sheet.orders }) }

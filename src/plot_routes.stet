@@ -9,7 +9,7 @@ import ./diary { Event, Page, PieceDay, Tape }
 import ./joint { Joint }
 import ./plant { Plant }
 import ./scales { Heft }
-import ./season { Day, Name, Season }
+import ./season { Day, Name, Season, season_days }
 import ./sketch
 import ./spot { Spot }
 import ./state { database, Entry, State }
@@ -164,7 +164,26 @@ fn show_diary(caller: SignedIn<Text>, request: Request, id: Str, since: Since) -
 }
 
 pub fn own_diary(state: State, grower: Str, id: Str, from: Day) -> DiaryView {
+  claim succeeds == (state.entries.row((grower, id)) is not none)
+
+  // It sends all of the grower's own pages from that day on, and no others.
+  claim if succeeds {
+    every day in from..=season_days {
+      if state.diary.row((grower, id, day)) is some(page) { result.pages.has(page_view(day, page)) }
+    }
+  }
+
+  claim if succeeds {
+    every sent in result.pages {
+      state.diary.row((grower, id, sent.day)) is some(page) and sent == page_view(sent.day, page)
+    }
+  }
+
   _ = own_entry(state, grower, id)
-  rows = state.diary.all().under((grower, id)).from((grower, id, from)).to_list()
-  DiaryView { pages: rows.map((((_, _, day), page)) => page_view(day, page)) }
+  var pages = List<PageView>()
+  for day in from..=season_days {
+    if state.diary.get((grower, id, day)) is some(page) { pages.push(page_view(day, page)) }
+  }
+
+  DiaryView { pages }
 }
