@@ -91,8 +91,8 @@ pub fn check_orders(before: State, after: State, edit tx: Tx) {
 }
 
 pub fn check_diary(before: State, after: State, edit tx: Tx) {
-  never_rewritten = after.diary.all_changes(before.diary, ((grower, _, _), was, now) => {
-    was is none or (now is none and grower == tx.user_id)
+  never_rewritten = after.diary.all_changes(before.diary, ((grower, id, _), was, now) => {
+    was is none or (now is none and grower == tx.user_id and not after.entries.has((grower, id)))
   })
 
   kept_never_rewritten = tx.keeps_rule("a diary is never rewritten", never_rewritten)
@@ -120,7 +120,10 @@ pub fn check_show(before: State, after: State, edit tx: Tx) {
   }
 
   results_are_final = after.placings.all_changes(before.placings, ((grower, id), _, now) => {
-    if now is none { return grower == tx.user_id }
+    if now is none {
+      return grower == tx.user_id and not after.entries.has((grower, id))
+    }
+
     days_done(before, id) < season_days and days_done(after, id) == season_days
   })
 

@@ -150,6 +150,7 @@ test "a diary is never rewritten" {
   }) == rule
 
   expect broken_rule(before, "bo", state => state.diary.remove(key)) == rule
+  expect broken_rule(before, "ann", state => state.diary.remove(key)) == rule
 }
 
 test "a new page has the day's weather, as it was forecast" {
@@ -174,6 +175,7 @@ test "results are written on show day, and never changed" {
   end_day(edit before)
   expect broken_rule(before, "ann", state => state.placings.put(("ann", "s"), prize)) == rule
   expect broken_rule(before, "bo", state => state.placings.remove(("ann", "s"))) == rule
+  expect broken_rule(before, "ann", state => state.placings.remove(("ann", "s"))) == rule
 }
 
 test "a grower who leaves takes all of their rows, and nobody else's" {
