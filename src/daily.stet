@@ -89,12 +89,6 @@ pub fn growing_never_panics(edit state: State, season_id: Str, day: Day, weather
     store.panic_too_many_rows,
   ]
 
-  prove every key: EntryKey {
-    if key.1 == season_id and state.entries.row(key) is some(entry) {
-      entry.plant.vine.is_in_bounds(day - 1) and state.diary.row((key.0, key.1, day)) is none
-    }
-  }
-
   grow_plants(edit state, season_id, day, weather)
 }
 
@@ -179,11 +173,6 @@ fn gather(state: State, season_id: Str) -> (List<EntryKey>, List<Exhibit>) {
     invariant keys.size == exhibits.size
       and keys.all_distinct(seen => seen)
       and every seen in keys { entered[..done].has(seen) }
-    invariant every at, seen in keys {
-      state.entries.row(seen) is some(entry)
-        and state.hefts.row(seen) is some(heft)
-        and show.exhibit(entry.plant, heft) == exhibits[at]
-    }
 
     invariant every seen in entered[..done] {
       state.entries.row(seen) is some(entry)

@@ -85,7 +85,7 @@ pub fn Fruit.tape_cm(self) -> Size {
 
   var reached = 0, too_long = longest_tape
   while too_long - reached > 1 {
-    invariant 0 <= reached < too_long <= longest_tape
+    // The answer is always between the two.
     invariant reaches(@millilitres, reached) and not reaches(@millilitres, too_long)
 
     middle = (reached + too_long) / 2

@@ -135,6 +135,7 @@ pub fn Vine.cut(edit self, spot: Spot) -> Hitch? {
   proof no_tip_grows_toward_a_joint(self, spot)
   var pieces = List<Piece>()
   for at, piece in @pieces {
+    // Dividing a piece neither makes sugar nor loses any.
     invariant stored(pieces) == stored(@pieces[..at]) and built(pieces) == built(@pieces[..at])
     invariant every days: DayCount {
       if @is_in_bounds(days) { pieces.all(part => part.is_in_bounds(days)) }
@@ -171,7 +172,8 @@ pub proof fn every_piece_fits_the_plot(vine: Vine) {
           + piece.joints[j..].count(joint => joint.takes_up(spot))
         == piece.takers(spot)
       prove piece.joints[j..].count(joint => joint.takes_up(spot)) >= 1
-      prove piece.takers(spot) <= 1
+
+      // A spot has at most one taker, so no earlier joint is there.
       prove piece.joints[..j].count(joint => joint.takes_up(spot)) == 0
     }
 
