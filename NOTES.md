@@ -12,9 +12,10 @@
 1. My plant never spends more sugar than it has made or stored.
 2. Nothing flows across a stem that I have cut.
 3. My fruit splits only after a strain warning that I had time to read in my diary.
-4. Nobody learns a true weight before show day, not even me or the steward.
+4. Nobody learns a true weight before show day, not even me or the steward. Nor does anyone learn the
+   weather beyond the forecast.
 5. The show ranks unsplit fruit by exact weight, and its results never change.
-6. Every plant in a season lives each day once, under the same weather.
+6. Every plant in a season lives each day once, under the same weather, and none can hold up the rest.
 7. Nobody else can give my plant orders or read my diary.
 
 ## Other rules

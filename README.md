@@ -83,31 +83,56 @@ A refusal looks like `{"error":"day_over","message":"That day has already ended.
 
 ## What's proved, and what isn't
 
+The numbers are those of the rules in NOTES.md. No proof covers signing in, a handler's passing on the
+right caller, or writing a reply as JSON, which are tested. The proofs take the store's word for what
+its tables do.
+
 **Proved,** for any plant, orders and weather:
-- Each day, the sugar that a plant spends plus what it has left is exactly what it made plus what it
-  had stored. No store goes below zero, and all the sugar in new roots, joints and fruit was paid.
-- Those accounts balance in each piece of a cut vine by itself, and no piece has joints on both sides
-  of a cut. That relies on no tip growing into a place that has been cut, which is checked each time
-  that one grows. That water doesn't cross a cut is only tested.
-- A fruit splits only if it ended the day before under strain, and each day that ends so has a
-  warning on its page. The next day is set to end at least half a day's length later.
-- Only the code that holds the show can weigh a fruit, and it runs only once the season is over.
-- The fruit that's chosen for a grower is unsplit, and no unsplit fruit on their vine is heavier.
-  Among those chosen, a heavier fruit always has a better place, and equal weights share one.
-  Gathering every grower's fruit, and sending the results, are only tested.
+1. *Sugar.* Each day, the sugar that a plant spends plus what it has left is exactly what it made
+   plus what it had stored. No store goes below zero, and all the sugar in new roots, joints and
+   fruit was paid. That a plant grows at all is only tested.
+2. *Cuts.* No piece of a vine has joints on both sides of a cut, no tip grows into one, and the sugar
+   accounts balance in each piece by itself. A piece that none of the day's orders touches gets the
+   water, and has the day, that it would have had alone. One with no roots makes no sugar.
+3. *Warnings.* A fruit splits only if the last page of the saved diary warned of it, at its joint.
+   The next day is set to end at least half a day's length after that page. A grower is sent every
+   page from the day that they ask for, with each warning and split at its joint. The wording is only
+   tested.
+4. *Secrets.* Only the code that holds the show can weigh a fruit, and it runs only once the season
+   is over. No reply or refusal under `/seasons/:id` changes if the seeds have other hefts, or the
+   weather is different after the forecast (src/secrets.stet). The list of seasons says no more of
+   each than its own route does.
+   - The list's order and the reply to opening a season are outside that proof, and so is how long a
+     reply takes. That a day's growth doesn't depend on either secret rests on what the plant is
+     given, which is just that day's weather and its orders, and on tests.
+   - The weather comes in spells from one random 63-bit seed, so past days do hint at later ones.
+5. *The show.* Each grower in the season, and nobody else, is placed with the heaviest unsplit fruit
+   on their own vine, weighed by its own seed's heft. A heavier fruit always has a better place, and
+   equal weights share one. The results list every grower with their own place and weight, or as
+   unplaced, best first. They're refused until the show, and change only when a grower leaves. How
+   size and sugar turn into grams is only tested, and so is that the saved places run 1, 2, 2, 4.
+6. *Days.* When a day ends, every plant in the season gets one page, with the weather that was
+   forecast, and a plant changes at no other time. Growing the plants, weighing them and placing
+   them can't overflow or panic, apart from the store's checks on itself.
+   - That rests on `State.is_valid`, which holds of a new server and is kept by every route and job.
+     Saved data isn't checked against all of it, though a plant's bounds are checked each morning.
+   - Looking up the season, and finding and saving the show's rows, aren't proved never to panic. It
+     is proved that each plant has its heft, and no result yet.
+   - Nothing is proved about time or memory.
+7. *Privacy.* No route or job lets anyone but its grower sow a plant or give it orders, takes an order
+   for a day that has ended, or rewrites a diary. The diary and the orders that a grower is sent are
+   their own.
 
 **Checked at every change to the stored data,** which is refused if one fails:
-- A split has its warning in the diary as it was already saved, and no diary is rewritten.
-- A season goes a day at a time and never early. Every plant gets a page for that day, with the
-  weather that was forecast.
-- Only its grower sows a plant or gives it orders. Results are written on show day and never edited.
+- A season goes a day at a time, and never early. This one isn't proved.
+- The other rules in src/state_rules.stet, which are proved as well.
 
 **Only tested:**
-- That no sum overflows. One that did would stop the day from being saved.
 - That sugar favours the near and the hungry, how sugar turns into size and weight, and that good
   care wins.
 - That a split has two days of warnings, and that heeding the first saves the fruit.
-- That growers can't read each other's plants, orders or diaries.
+- That a plant is given the orders that were left for it, and that growers can't see each other's
+  plants, or tell what orders they have left.
 - That no day or accepted order is lost in a crash, a power cut or a race with the day's end.
 - A full season of 1,000 growers, at a day a second, by `slow/full_season.py tmp/main`. It keeps to
   time, in about 160 MB. Finished seasons stay in memory too.

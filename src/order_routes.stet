@@ -46,6 +46,8 @@ fn list(caller: SignedIn<Text>, request: Request, id: Str) -> WaitingView {
 }
 
 pub fn waiting(state: State, grower: Str, id: Str) -> WaitingView {
+  claim succeeds == (state.entries.row((grower, id)) is not none)
+
   // It sends nobody else's orders.
   claim if succeeds {
     every sent in result.days {
