@@ -24,3 +24,14 @@ test "a lone fruit gets all that's offered, up to what it wants" (
   bids = leaves.map(((spot, offer)) => Bid { spot, offer, demand: 0 }) + [eater(9, wanted)]
   expect share(bids).got.sum() == min(bids.sum(bid => bid.offer), Int(wanted))
 }
+
+test "what a near joint can't use goes to a far one, whichever is listed first" {
+  expect share([eater(15, 500), leaf(15, 1_000), eater(0, 500)]).got == [500, 0, 500]
+  expect share([eater(0, 500), leaf(15, 1_000), eater(15, 500)]).got == [500, 0, 500]
+}
+
+test "a sated joint between two others doesn't give the farther one more" {
+  // The outer two want as much, and are 3 and 4 stems away, so they share 4,000 as 500 to 428.
+  got = share([eater(2, 3_000), eater(5, 2_000), leaf(5, 6_000), eater(9, 3_000)]).got
+  expect got == [2_155, 2_000, 0, 1_845]
+}
