@@ -28,6 +28,9 @@ pub fn share(bids: [Bid]) -> Shares {
   claim never panics
   claim result.gave.size == bids.size and result.got.size == bids.size
   claim result.got.sum() == result.gave.sum()
+
+  // No sugar is kept back while a joint goes hungry.
+  claim result.got.sum() == min(bids.sum(bid => bid.offer), bids.sum(bid => bid.demand))
   claim every at, bid in bids {
     result.gave[at] <= bid.offer and result.got[at] <= bid.demand
   }

@@ -35,3 +35,25 @@ test "a sated joint between two others doesn't give the farther one more" {
   got = share([eater(2, 3_000), eater(5, 2_000), leaf(5, 6_000), eater(9, 3_000)]).got
   expect got == [2_155, 2_000, 0, 1_845]
 }
+
+test "a share goes by distance and demand, and not by the order of the joints" (
+  giver: Spot,
+  eaters: List<(Spot, u16)>,
+  percent_on_offer: u8,
+) {
+  wanting = eaters.first_items(75).map(((spot, demand)) => Bid { spot, offer: 0, demand })
+  offer = wanting.sum(bid => bid.demand) * Int(percent_on_offer) / 200
+  bids = wanting + [Bid { spot: giver, offer, demand: 0 }]
+  (got, got_backward) = (share(bids).got, share(bids.reversed()).got.reversed())
+
+  // Each joint's share is rounded down, which leaves under a milligram for those after it.
+  rounding = bids.size
+  for a, one in bids {
+    expect (got[a] - got_backward[a]).abs() <= rounding
+    for b, other in bids {
+      if one.demand >= other.demand and giver.distance(one.spot) <= giver.distance(other.spot) {
+        expect got[a] + rounding >= got[b]
+      }
+    }
+  }
+}
