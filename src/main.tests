@@ -434,12 +434,12 @@ test "a show with split fruit, a tie and a win by one gram, beside another seaso
     expect tapes.json_at("growers.5") == `{"grower":"cy","plant":"cy's giant","tape_cm":113}`
     expect tapes.json_at("growers.6") == `{"grower":"al","plant":"al's giant"}`
 
-    // With an even heft, Bo's would weigh 85,688 g, Cy's 17,722 g and Di's 662,236 g.
+    // With an even heft, Bo's would weigh 85.7 kg, Cy's 17.7 kg and Di's 662.2 kg.
     expect results_of(season).placings == [
-      placed(1, "gus", "m15", 376, 655_098),
-      placed(2, "ed", "m15", 376, 655_097),
-      placed(2, "flo", "m15", 376, 655_097),
-      placed(4, "di", "m15", 377, 629_124),
+      placed(1, "gus", "m15", 376, 655_081),
+      placed(2, "ed", "m15", 376, 655_080),
+      placed(2, "flo", "m15", 376, 655_080),
+      placed(4, "di", "m15", 377, 629_126),
       placed(5, "bo", "m6", 182, 89_972),
       placed(6, "cy", "m15", 113, 17_013),
     ]
