@@ -106,3 +106,21 @@ test "under any orders and weather, the diary's books balance and each split was
     last = page
   }
 }
+
+test "watering doesn't swell a fruit that has been cut off from every root" {
+  // With one fruit to feed and nothing buried, it has a full store and only the crown's roots.
+  var dry = Plant.seedling()
+  for day in 1..=40 {
+    _ = dry.live(day, fair, tidy_up(dry).filter(order => order is not :bury(_)))
+  }
+
+  _ = dry.live(41, fair, [:cut(Place { at: at("m1") })])
+  var wet = copy dry
+  at_the_cut = dry.tapes()[0].tape_cm
+  for day in 42..=60 {
+    _ = (dry.live(day, fair, [water(0)]), wet.live(day, fair, [water(100)]))
+  }
+
+  expect dry.tapes()[0].tape_cm > at_the_cut
+  expect wet.tapes() == dry.tapes()
+}
