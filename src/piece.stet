@@ -136,6 +136,12 @@ pub fn Piece.grown_alone(self, climate: Climate, day: Day) -> (Piece, Ledger) {
   (piece, ledger)
 }
 
+// The soil's water comes in through roots, so a piece that has none fares the same in any soil.
+pub proof fn no_water_without_roots(piece: Piece, climate: Climate, soil: Percent, day: Day) {
+  require piece.can_live(day) and piece.has_no_roots()
+  claim piece.grown_alone(climate, day) == piece.grown_alone(Climate { ..climate, soil }, day)
+}
+
 spec fn stored(joints: [Joint]) -> Int { joints.sum(joint => joint.stored) }
 
 spec fn built(joints: [Joint]) -> Int { joints.sum(joint => joint.built()) }
