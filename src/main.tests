@@ -431,7 +431,7 @@ test "a show with split fruit, a tie and a win by one gram, beside another seaso
     expect strain_news(cy, season).last() == (62, "split", "m9")
     tapes = anonymous().get("{season}/tapes")
     expect tapes.json_at("growers.0") == `{"grower":"di","plant":"di's giant","tape_cm":377}`
-    expect tapes.json_at("growers.5") == `{"grower":"cy","plant":"cy's giant","tape_cm":113}`
+    expect tapes.json_at("growers.5") == `{"grower":"cy","plant":"cy's giant","tape_cm":112}`
     expect tapes.json_at("growers.6") == `{"grower":"al","plant":"al's giant"}`
 
     // With an even heft, Bo's would weigh 85.7 kg, Cy's 17.7 kg and Di's 662.2 kg.
@@ -441,7 +441,7 @@ test "a show with split fruit, a tie and a win by one gram, beside another seaso
       placed(2, "flo", "m15", 376, 655_080),
       placed(4, "di", "m15", 377, 629_126),
       placed(5, "bo", "m6", 182, 89_972),
-      placed(6, "cy", "m15", 113, 17_013),
+      placed(6, "cy", "m15", 112, 16_970),
     ]
 
     expect results_of(season).unplaced == [unplaced("al"), unplaced("hal")]

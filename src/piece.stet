@@ -103,6 +103,11 @@ pub fn Piece.water(self, climate: Climate) -> Percent {
   min(supply / max(@joints.size * climate.thirst(), 1), 100)
 }
 
+// To a piece with no roots, the soil might as well be dry.
+fn Piece.feels(self, climate: Climate) -> Climate {
+  if @joints.all(joint => joint.has_no_roots()) { Climate { ..climate, soil: 0 } } else { climate }
+}
+
 pub fn Piece.grow(edit self, climate: Climate, day: Day) -> Ledger {
   proved require @can_live(day)
   claim never panics
@@ -118,10 +123,10 @@ pub fn Piece.grow(edit self, climate: Climate, day: Day) -> Ledger {
     if joint.is_split() { (old self).is_strained_or_split(joint.spot) }
   }
 
-  water = @water(climate)
+  (felt, water) = (@feels(climate), @water(climate))
   var ledger = Ledger {}
-  bids = make_sugar(edit @joints, climate, water, edit ledger)
-  spend_sugar(edit @joints, sugar.share(bids), climate, day, edit ledger)
+  bids = make_sugar(edit @joints, felt, water, edit ledger)
+  spend_sugar(edit @joints, sugar.share(bids), felt, day, edit ledger)
   @sprout()
   ledger
 }
