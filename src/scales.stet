@@ -16,7 +16,18 @@ pub fn Heft.draw() -> Heft {
   Heft { per_million: million - widest_swing + Random.below(2 * widest_swing + 1) }
 }
 
-// The weight in grams. Half comes from its bulk, and half from the flesh that its sugar has built.
+const parts_per_gram = 100 * million
+
+// Half of a fruit's weight comes from its bulk, at half a gram to the millilitre, and half from the
+// flesh that its sugar has built, at a gram to 100 mg.
+spec fn Heft.exact_parts(self, fruit: Fruit) -> Int {
+  fruit.millilitres * @per_million * 50 + fruit.sugar * @per_million
+}
+
+// The weight in grams.
 pub fn Heft.weigh(self, fruit: Fruit) -> Size {
+  // All that's lost is a part of a gram, so the heavier of two fruit never weighs less.
+  claim result * parts_per_gram <= @exact_parts(fruit) < (result + 1) * parts_per_gram
+
   (fruit.millilitres / 2 + fruit.sugar / 100) * @per_million / million
 }
