@@ -440,8 +440,8 @@ test "a show with split fruit, a tie and a win by one gram, beside another seaso
       placed(2, "ed", "m15", 376, 655_080),
       placed(2, "flo", "m15", 376, 655_080),
       placed(4, "di", "m15", 377, 629_126),
-      placed(5, "bo", "m6", 182, 89_972),
-      placed(6, "cy", "m15", 112, 16_970),
+      placed(5, "bo", "m6", 182, 89_973),
+      placed(6, "cy", "m15", 112, 16_971),
     ]
 
     expect results_of(season).unplaced == [unplaced("al"), unplaced("hal")]

@@ -29,5 +29,5 @@ pub fn Heft.weigh(self, fruit: Fruit) -> Size {
   // All that's lost is a part of a gram, so the heavier of two fruit never weighs less.
   claim result * parts_per_gram <= @exact_parts(fruit) < (result + 1) * parts_per_gram
 
-  (fruit.millilitres / 2 + fruit.sugar / 100) * @per_million / million
+  (50 * fruit.millilitres + fruit.sugar) * @per_million / parts_per_gram
 }
