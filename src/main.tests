@@ -584,6 +584,15 @@ test "nobody can tell what the weather will be after the forecast" with scenario
   })
 }
 
+test "each day's weather is drawn afresh, so there's no seed to work out from the days so far"
+    with scenarios {
+  with_luck(() => {
+    earlier_draws = Luck.draw.calls.size
+    _ = open_season()
+    expect Luck.draw.calls.size - earlier_draws >= 120
+  })
+}
+
 // A route that fails this has to be added to secrets.stet, and perhaps to `all_told`, and then
 // here.
 test "the proofs and tests of the secrets know every route" with scenarios {
