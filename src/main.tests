@@ -32,9 +32,13 @@ fn log_in(name: Str) -> TestClient {
 }
 
 // Returns the path of a new season whose days last a minute.
-fn open_season() -> Text {
-  id = log_in("steward").post("/seasons", `{"name":"Winter","day_seconds":60}`).text_at("id")
-  "/seasons/{id}"
+fn open_season() -> Text { open_with_weather(1, `{"name":"Winter","day_seconds":60}`) }
+
+// The seed only counts under `with_luck`.
+fn open_with_weather(seed: Int, body: Str) -> Text {
+  steward = log_in("steward")
+  Luck.choose_weather(seed)
+  "/seasons/{steward.post("/seasons", body).text_at("id")}"
 }
 
 fn sow(name: Str, season: Str) -> TestClient {
@@ -511,9 +515,8 @@ test "nobody else can tell what orders Ann has left" with scenarios {
 
 // Returns the path of a season that starts at 09:01, so that two of them keep the same times.
 fn open_twin_season(weather_seed: Int) -> Text {
-  Luck.choose_weather(weather_seed)
   body = `{"name":"Twin","starts_at":"2027-03-01T09:01:00Z","day_seconds":60}`
-  "/seasons/{log_in("steward").post("/seasons", body).text_at("id")}"
+  open_with_weather(weather_seed, body)
 }
 
 // All that these people are told by reading about a season or trying to change it, but for its id.

@@ -1,3 +1,4 @@
+import ./luck { weather_of }
 import ./order { Place, Shading, Watering }
 
 fn at(name: Str) -> Spot { Spot.read(name) else panic("that's a joint") }
@@ -40,7 +41,7 @@ fn tidy_up(plant: Plant) -> List<Order> {
 
 fn play(grower: Grower, seed: Int) -> List<Page> {
   var plant = Plant.seedling(), pages = List<Page>()
-  for days_done, forecast in weather.invent(seed, 120) {
+  for days_done, forecast in weather_of(seed) {
     pages.push(plant.live(days_done + 1, forecast, orders_of(grower, plant, forecast)))
   }
 

@@ -29,14 +29,19 @@ pub type Season {
 
 pub Season is store.Row, Equal
 
-pub fn Season.new(name: Name, starts_at: Moment, day_seconds: DaySeconds, seed: Int) -> Season {
+pub fn Season.new(
+  name: Name,
+  starts_at: Moment,
+  day_seconds: DaySeconds,
+  roll: fn(Int) -> Int,
+) -> Season {
   Season {
     name,
     starts_at,
     day_seconds,
     days_done: 0,
     day_ends_at: starts_at + Duration.from_seconds(day_seconds),
-    weather: weather.invent(seed, season_days),
+    weather: weather.invent(season_days, roll),
   }
 }
 

@@ -1,4 +1,6 @@
-fn hourly() -> Season { Season("Winter", Moment.epoch(), 3600, seed: 1) }
+import ./luck { known_season }
+
+fn hourly() -> Season { known_season(day_seconds: 3600) }
 
 test "a day that's worked out a little late doesn't delay the next" {
   var season = hourly()

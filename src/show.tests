@@ -1,5 +1,5 @@
+import ./luck { weather_of }
 import ./order { Order, Place }
-import ./weather
 
 fn places(weights: [Size]) -> List<Size> {
   place(weights.map(grams => Exhibit { at: Spot { main: 9 }, tape_cm: 400, grams }))
@@ -16,8 +16,8 @@ test "a seedling has nothing to show" { expect exhibit(Plant.seedling(), Heft.dr
 
 test "a fruit that has been removed isn't shown, and the next heaviest is" {
   var plant = Plant.seedling()
-  (days, heft) = (weather.invent(1, 80), Heft.draw())
-  for days_done, today in days { _ = plant.live(days_done + 1, today, []) }
+  (days, heft) = (weather_of(1), Heft.draw())
+  for days_done, today in days[..80] { _ = plant.live(days_done + 1, today, []) }
   best = exhibit(plant, heft) else panic("it has fruit")
   _ = plant.live(81, days[0], [:remove(Place { at: best.at })])
   expect exhibit(plant, heft) is some(next) and next.at != best.at and next.grams < best.grams

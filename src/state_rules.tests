@@ -2,6 +2,7 @@
 // would notice if a rule were weakened or removed.
 import ./order { Order, Place, Watering }
 import ./daily
+import ./luck { known_season }
 import ./plant { Plant }
 import ./scales { Heft }
 import ./season { Season }
@@ -17,7 +18,7 @@ fn broken_rule(before: State, user_id: Str, make_edit: fn(edit State)) -> Text {
   if tx.broken_rule is some(broken) { "{broken.text()}" } else { "" }
 }
 
-fn winter() -> Season { Season("Winter", Moment.epoch(), 60, seed: 1) }
+fn winter() -> Season { known_season(day_seconds: 60) }
 
 fn with_season() -> State {
   var state = State {}

@@ -1,6 +1,5 @@
 // The invented weather: a warm summer, broken into spells.
 import json { Json }
-import random
 
 pub type Percent = Int where 0 <= it <= 100
 pub type Celsius = Int where 0 <= it <= 45
@@ -19,23 +18,24 @@ pub data Weather is Json { sky: Sky, sun_percent: Percent, celsius: Celsius, rai
 // A sky that's listed twice is twice as likely.
 const spells: [Sky] = [:scorching, :fair, :fair, :fair, :overcast, :showers, :showers, :storm]
 
-// Returns the weather for each day of a season.
-pub fn invent(seed: Int, days: Size) -> List<Weather> {
+// Returns the weather for each day of a season. `roll(n)` gives a number from 0 to n - 1. The later
+// days are secret, so nobody may be able to tell its next number from the earlier ones.
+pub fn invent(days: Size, roll: fn(Int) -> Int) -> List<Weather> {
   claim result.size == days
 
-  var rng = random.new(seed), all = List<Weather>(), sky = Sky.fair, spell_ends = 3
+  var all = List<Weather>(), sky = Sky.fair, spell_ends = 3
   for day in 0..days {
     if day >= spell_ends {
-      sky = spells[rng.below(spells.size)]
-      spell_ends = day + rng.between(1, sky.longest_spell)
+      sky = spells[roll(spells.size)]
+      spell_ends = day + 1 + roll(sky.longest_spell)
     }
 
     usual_celsius = 17 + 28 * day * (days - day) / (days * days)  // 24 at midsummer
     all.push(Weather {
       sky,
-      sun_percent: sky.sun + rng.between(-8, 8),
-      celsius: usual_celsius + sky.warmth + rng.between(-2, 2),
-      rain_mm: sky.rain * rng.between(50, 150) / 100,
+      sun_percent: sky.sun - 8 + roll(17),
+      celsius: usual_celsius + sky.warmth - 2 + roll(5),
+      rain_mm: sky.rain * (50 + roll(101)) / 100,
     })
   }
 
