@@ -1,11 +1,11 @@
 #!/usr/bin/env python3
-"""Plays the largest season on the built server, in about three minutes: full_season.py PROGRAM
+"""Plays the largest season on the built server, in about four minutes: full_season.py PROGRAM
 
-A thousand growers fill every plot. On one day they all leave a full sheet of orders, and most of
-them cut every stem, which makes the longest diary pages. It prints the time and the memory used.
+A thousand growers fill every plot, and leave a full sheet of orders for every day. Most of them cut
+every stem, which makes the longest diary pages. The server has 256 MB to do it in. This prints the
+time and the memory used.
 """
-import datetime, http.client, json, os, socket, subprocess, sys, tempfile, time
-from concurrent.futures import ThreadPoolExecutor
+import datetime, functools, http.client, json, os, socket, subprocess, sys, tempfile, time
 
 PLOTS, MOST_ORDERS, PASSWORD = 1000, 320, "a long password"
 SPOTS = [f"m{main}" + (f"s{side}" if side else "") for main in range(1, 16) for side in range(5)]
@@ -15,15 +15,19 @@ with socket.socket() as probe:
     PORT = probe.getsockname()[1]
 
 
+@functools.cache
+def connection_from(source):
+    return http.client.HTTPConnection("127.0.0.1", PORT, 60, (source, 0))
+
+
 def call(method, path, body=None, token=None, status=200, source="127.0.0.1"):
-    connection = http.client.HTTPConnection("127.0.0.1", PORT, 60, (source, 0))
+    connection = connection_from(source)
     headers = {"content-type": "application/json"}
     if token:
         headers["authorization"] = f"Bearer {token}"
-    connection.request(method, path, None if body is None else json.dumps(body), headers)
+    connection.request(method, path, json.dumps(body) if isinstance(body, dict) else body, headers)
     reply = connection.getresponse()
     text = reply.read()
-    connection.close()
     assert reply.status == status, (method, path, reply.status, text[:200])
     return json.loads(text)
 
@@ -37,6 +41,8 @@ def timed(label, work):
 
 def start(data):
     settings = {"PORT": str(PORT), "DATA": data, "STEWARD_NAME": "steward", "STEWARD_PASSWORD": PASSWORD}
+    settings["STET_MEMORY"] = "256M"
+    connection_from.cache_clear()
     server = subprocess.Popen(
         [sys.argv[1]], env=os.environ | settings, stdout=subprocess.PIPE, stderr=subprocess.DEVNULL
     )
@@ -50,26 +56,33 @@ def join(number):
     return call("POST", "/join", login, source=f"127.0.0.{1 + number // 400}")["token"]
 
 
+@functools.cache
+def sheet(day, cuts):
+    if day == 70:
+        orders = [{"do": "cut" if cuts else "pinch", "at": spot} for spot in SPOTS]
+    elif day in (25, 35, 45):
+        # Left with all its fruit, a vine can take until day 80 or later to fill its plot.
+        orders = [{"do": "remove", "at": spot} for spot in SPOTS if spot != "m9"]
+    else:
+        orders = [{"do": "remove", "at": "m15s4"}]
+    return json.dumps({"orders": [orders[at % len(orders)] for at in range(MOST_ORDERS)]})
+
+
 def play():
-    with ThreadPoolExecutor(2) as pool:
-        tokens = timed("sign-ups", lambda: list(pool.map(join, range(PLOTS + 1))))
+    tokens = timed("sign-ups", lambda: [join(number) for number in range(PLOTS + 1)])
     steward = call("POST", "/login", {"name": "steward", "password": PASSWORD})["token"]
-    starts_at = datetime.datetime.now(datetime.timezone.utc) + datetime.timedelta(seconds=30)
+    starts_at = datetime.datetime.now(datetime.timezone.utc) + datetime.timedelta(seconds=60)
     new = {"name": "Winter", "day_seconds": 1, "starts_at": starts_at.isoformat()}
     opened = call("POST", "/seasons", new, steward, 201)
     season = f"/seasons/{opened['id']}"
 
-    for number, token in enumerate(tokens[:PLOTS]):
+    for token in tokens[:PLOTS]:
         call("POST", f"{season}/plant", {"name": "Goliath"}, token, 201)
-        job = "cut" if number % 10 else "pinch"
-        orders = [{"do": job, "at": SPOTS[at % len(SPOTS)]} for at in range(MOST_ORDERS)]
-        call("PUT", f"{season}/plant/orders/70", {"orders": orders}, token)
-        # Left with all its fruit, a vine can take until day 80 or later to fill its plot.
-        thinning = [{"do": "remove", "at": spot} for spot in SPOTS if spot != "m9"]
-        for day in (25, 35, 45):
-            call("PUT", f"{season}/plant/orders/{day}", {"orders": thinning}, token)
     refusal = call("POST", f"{season}/plant", {"name": "Late"}, tokens[PLOTS], 409)
     assert refusal["error"] == "season_full"
+    for day in range(1, 121):
+        for number, token in enumerate(tokens[:PLOTS]):
+            call("PUT", f"{season}/plant/orders/{day}", sheet(day, number % 10 > 0), token)
 
     deadline = time.monotonic() + 300
     while "today" in (now := call("GET", season)):
