@@ -134,5 +134,6 @@ its tables do.
 - That a plant is given the orders that were left for it, and that growers can't see each other's
   plants, or tell what orders they have left.
 - That no day or accepted order is lost in a crash, a power cut or a race with the day's end.
-- A full season of 1,000 growers, at a day a second, by `slow/full_season.py tmp/main`. It keeps to
-  time, in about 160 MB. Finished seasons stay in memory too.
+- The largest season, with 1,000 growers and 320 orders from each every day, at a day a second, by
+  `slow/full_season.py tmp/main`. It keeps to time in 256 MB. Orders and diaries are on disk, and
+  take about 300 MB there. A finished season's plants stay in memory.

@@ -77,8 +77,8 @@ fn grow_plants(edit state: State, season_id: Str, day: Day, weather: Weather) {
   }
 }
 
-// No plant can stall its season. The exceptions are the store's checks on itself. Nothing calls
-// this.
+// No plant can stall its season. The exceptions are the store's checks on itself and its files.
+// Nothing calls this.
 pub fn growing_never_panics(edit state: State, season_id: Str, day: Day, weather: Weather) {
   proved require state.is_valid() and state.seasons.row(season_id)?.days_done == day - 1
   claim never panics except [
@@ -87,6 +87,12 @@ pub fn growing_never_panics(edit state: State, season_id: Str, day: Day, weather
     store.panic_index_is_not_built,
     store.RawIndexes.check_has_all_entries,
     store.panic_too_many_rows,
+    store.panic_row_was_not_removed,
+    store.panic_no_open_store,
+    store.stop_on_bad_row,
+    snap.check_all_applied,
+    snap.Leaf.check_counts,
+    bytes.slipped,
   ]
 
   grow_plants(edit state, season_id, day, weather)

@@ -3,6 +3,7 @@
 import error
 import json { Json }
 import server/http { Created, Reply, Request, Response, SignedIn }
+import server/store
 import server/verbs { Verbs }
 import ./climate { Care }
 import ./diary { Event, Page, PieceDay, Tape }
@@ -12,7 +13,7 @@ import ./scales { Heft }
 import ./season { Day, Name, Season, season_days }
 import ./sketch
 import ./spot { Spot }
-import ./state { database, Entry, State }
+import ./state { database, DayKey, Entry, State }
 import ./weather { Weather }
 
 pub fn add_routes(edit router: http.Router<Text>) {
@@ -180,10 +181,31 @@ pub fn own_diary(state: State, grower: Str, id: Str, from: Day) -> DiaryView {
   }
 
   _ = own_entry(state, grower, id)
-  var pages = List<PageView>()
-  for day in from..=season_days {
-    if state.diary.get((grower, id, day)) is some(page) { pages.push(page_view(day, page)) }
+  DiaryView {
+    pages: saved_pages(state.diary, grower, id, from).map(((day, page)) => page_view(day, page)),
+  }
+}
+
+// The first claim says just what it returns, so that secrets.stet can compare two calls.
+fn saved_pages(
+  diary: store.Table<DayKey, Page, store.OnDisk>,
+  grower: Str,
+  id: Str,
+  from: Day,
+) -> List<(Int, Page)> {
+  claim result
+    == range_list(from, season_days + 1).filter_map(day => (day, try diary.row((grower, id, day))))
+  claim every day in from..=season_days {
+    if diary.row((grower, id, day)) is some(page) { result.has((day, page)) }
   }
 
-  DiaryView { pages }
+  var pages = List<(Int, Page)>()
+  for day in from..season_days + 1 {
+    invariant pages
+      == range_list(from, day).filter_map(seen => (seen, try diary.row((grower, id, seen))))
+
+    if diary.get((grower, id, day)) is some(page) { pages.push((day, page)) }
+  }
+
+  pages
 }

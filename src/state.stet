@@ -35,11 +35,12 @@ pub EntryIndexes is store.Indexes<EntryKey, Entry> {
   fn add_keys(edit self, key: EntryKey, _entry: Entry) { @season.add(key.1) }
 }
 
+// What grows with the days is on disk. If it filled the memory, no day could be saved.
 pub type State {
   pub seasons: store.Table<Text, Season, store.InMemory, SeasonIndexes> = store.Table(),
   pub entries: store.Table<EntryKey, Entry, store.InMemory, EntryIndexes> = store.Table(),
-  pub orders: store.Table<DayKey, OrderSheet> = store.Table(),
-  pub diary: store.Table<DayKey, Page> = store.Table(),
+  pub orders: store.Table<DayKey, OrderSheet, store.OnDisk> = store.Table(),
+  pub diary: store.Table<DayKey, Page, store.OnDisk> = store.Table(),
   pub hefts: store.Table<EntryKey, Heft> = store.Table(),
   pub placings: store.Table<EntryKey, Placing> = store.Table(),
 }
