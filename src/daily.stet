@@ -3,7 +3,7 @@ import server/http
 import server/jobs
 import server/saved_state { Tx }
 import server/store
-import ./plant { splits_only_from_strain, warns_of_all_strain }
+import ./plant { obeys, splits_only_from_strain, warns_of_all_strain }
 import ./season { Day }
 import ./show { Exhibit }
 import ./state { database, DayKey, EntryKey, State }
@@ -98,7 +98,7 @@ pub fn growing_never_panics(edit state: State, season_id: Str, day: Day, weather
   grow_plants(edit state, season_id, day, weather)
 }
 
-// Whether this plant has lived the day, used up its orders and been given its page.
+// Whether this plant has lived the day, carried out its orders and been given its page.
 spec fn has_lived(before: State, after: State, key: EntryKey, day: Day, weather: Weather) -> Bool {
   page_key: DayKey = (key.0, key.1, day)
   before.entries.row(key) is some(was)
@@ -107,6 +107,7 @@ spec fn has_lived(before: State, after: State, key: EntryKey, day: Day, weather:
     and after.diary.row(page_key) is some(page)
     and after.orders.row(page_key) is none
     and page.weather == weather
+    and obeys(before.orders_for(page_key), page.events, was.plant.vine, now.plant.vine)
     and now.plant.vine.is_in_bounds(day)
     and warns_of_all_strain(page, now.plant.vine)
     and splits_only_from_strain(was.plant.vine, now.plant.vine)

@@ -33,6 +33,10 @@ pub data Page {
 
 pub fn Page.warns_of(self, spot: Spot) -> Bool { @events.has(:strain_warning(spot)) }
 
+pub spec fn Event.answers(self, order: Order) -> Bool {
+  self is :done(given) | :skipped(given, _) and given == order
+}
+
 pub fn Event.describe(self) -> Text {
   match self {
     :done(order) => "Done: {order.describe()}."

@@ -25,6 +25,14 @@ fn leave(caller: SignedIn<Text>, request: Request, id: Str, day: Day, new: NewOr
 }
 
 pub fn replace_day(edit state: State, grower: Str, id: Str, day: Day, orders: Orders) -> DayView {
+  // A grower's orders are taken for any day that hasn't ended, and are saved as they were sent.
+  claim succeeds
+    == ((old state).entries.row((grower, id)) is not none
+      and (old state).seasons.row(id) is some(season)
+      and season.days_done < day)
+  claim if succeeds { state.orders_for((grower, id, day)) == orders }
+  claim state.orders.differs_only_at((old state).orders, (grower, id, day))
+
   _ = own_entry(state, grower, id)
   if day < today_or_refuse(error.found(state.seasons.get(id))) {
     fail error.conflict("That day has already ended.", code: "day_over")
@@ -48,7 +56,15 @@ fn list(caller: SignedIn<Text>, request: Request, id: Str) -> WaitingView {
 pub fn waiting(state: State, grower: Str, id: Str) -> WaitingView {
   claim succeeds == (state.entries.row((grower, id)) is not none)
 
-  // It sends nobody else's orders.
+  // It sends all of the grower's orders, and nobody else's.
+  claim if succeeds {
+    every day: Day {
+      if state.orders.row((grower, id, day)) is some(sheet) {
+        result.days.has(DayView { day, orders: sheet.orders })
+      }
+    }
+  }
+
   claim if succeeds {
     every sent in result.days {
       state.orders.row((grower, id, sent.day))?.orders == sent.orders

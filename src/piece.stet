@@ -77,6 +77,10 @@ pub fn Piece.divided_at(self, cut: Spot) -> List<Piece> {
     part.crosses_none([cut]) and every joint in part.joints { @joints.has(joint) }
   }
 
+  claim every spot: Spot {
+    if @has_joint_at(spot) { result.any(part => part.has_joint_at(spot)) }
+  }
+
   claim if @crosses_none([cut]) { result == [self] }
   claim every days: DayCount {
     if @is_in_bounds(days) { result.all(part => part.is_in_bounds(days)) }

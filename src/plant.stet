@@ -8,7 +8,7 @@ import ./ledger { Ledger }
 import ./order { Order }
 import ./piece { Piece }
 import ./season { Day, DayCount }
-import ./spot { Spot }
+import ./spot { Spot, crown }
 import ./vine { PlacedFruit, Vine, every_piece_fits_the_plot }
 import ./weather { Percent, Weather }
 
@@ -40,6 +40,7 @@ pub fn Plant.live(edit self, day: Day, weather: Weather, orders: [Order]) -> Pag
   // Together, these say that a fruit splits only if the last page warned of it.
   claim warns_of_all_strain(result, @vine) and splits_only_from_strain(old @vine, @vine)
   claim result.weather == weather
+  claim obeys(orders, result.events, old @vine, @vine)
 
   // Neither water nor anything else crosses a cut. A piece that no order touches has the day that
   // it would have had alone, and the soil that they share doesn't depend on the vine.
@@ -80,6 +81,23 @@ pub spec fn splits_only_from_strain(before: Vine, after: Vine) -> Bool {
   }
 }
 
+// Whether the events begin with what came of each order, each stem that was there to cut has been
+// cut, and no cut has healed.
+pub spec fn obeys(orders: [Order], events: [Event], before: Vine, after: Vine) -> Bool {
+  opaque
+  orders.size <= events.size
+    and (every at, order in orders { events[at].answers(order) })
+    and (every order in orders {
+      if order is :cut(place) and place.at != crown and before.has_joint_at(place.at) {
+        after.cuts.has(place.at)
+      }
+    })
+    and (every event in events {
+      if event is :done(:cut(place)) { after.cuts.has(place.at) }
+    })
+    and every cut in before.cuts { after.cuts.has(cut) }
+}
+
 // Whether the order is for somewhere else than this piece. Water and shade are for the whole plot.
 spec fn leaves_alone(order: Order, piece: Piece) -> Bool {
   match order {
@@ -99,6 +117,7 @@ spec fn is_among(lived: (Piece, Ledger), water: Percent, vine: Vine, days: [Piec
 
 fn Plant.carry_out_all(edit self, orders: [Order]) -> List<Event> {
   claim never panics
+  claim obeys(orders, result, old @vine, @vine)
   claim @vine.stored() == (old @vine).stored() and @vine.built() == (old @vine).built()
   claim @vine.is_no_worse_than(old @vine) and @soil == old @soil
   claim every days: DayCount {
@@ -110,7 +129,12 @@ fn Plant.carry_out_all(edit self, orders: [Order]) -> List<Event> {
   }
 
   var events = List<Event>()
-  for order in orders {
+  for done, order in orders {
+    invariant events.size == done and obeys(orders[..done], events, old @vine, @vine)
+    invariant every spot: Spot {
+      if (old @vine).has_joint_at(spot) { @vine.has_joint_at(spot) }
+    }
+
     events.push(
       if @carry_out(order) is some(hitch) { :skipped(order, hitch) } else { :done(order) }
     )
@@ -135,6 +159,7 @@ fn Plant.carry_out(edit self, order: Order) -> Hitch? {
 fn grow(edit vine: Vine, today: Climate, day: Day) -> List<PieceDay> {
   proved require vine.is_in_bounds(day - 1)
   claim never panics
+  claim vine.cuts == (old vine).cuts
   claim result.sum(piece => piece.sugar_mg.spent()) + vine.stored()
     == result.sum(piece => piece.sugar_mg.made) + (old vine).stored()
   claim vine.built() == (old vine).built() + result.sum(piece => piece.sugar_mg.growth())

@@ -2,7 +2,7 @@
 import server/saved_state { Tx }
 import server/store
 import ./diary { Page }
-import ./order { Orders }
+import ./order { Order, Orders }
 import ./plant { Plant, warns_of_all_strain }
 import ./scales { Heft }
 import ./season { Day, Name, Season }
@@ -60,6 +60,8 @@ pub fn State.entry_keys(self, season_id: Str) -> List<EntryKey> {
 
   @entries.all_with_key(it => it.season, season_id).keys()
 }
+
+pub spec fn State.orders_for(self, key: DayKey) -> [Order] { @orders.row(key)?.orders else [] }
 
 // What every change keeps true of the stored data, so that the next day can always be worked out.
 pub spec fn State.is_valid(self) -> Bool {

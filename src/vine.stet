@@ -27,6 +27,10 @@ pub fn Vine.seedling() -> Vine {
   Vine { pieces: [Piece { joints: [Joint.seedling()] }], cuts: [] }
 }
 
+pub spec fn Vine.has_joint_at(self, spot: Spot) -> Bool {
+  any piece in @pieces { piece.has_joint_at(spot) }
+}
+
 pub spec fn Vine.is_split(self, spot: Spot) -> Bool {
   any piece in @pieces, joint in piece.joints { joint.spot == spot and joint.is_split() }
 }
@@ -97,6 +101,8 @@ fn Vine.find(self, spot: Spot) -> (Size, Size)? {
     i < @pieces.size and j < @pieces[i].joints.size and @pieces[i].joints[j].spot == spot
   }
 
+  claim (result is not none) == @has_joint_at(spot)
+
   for i, piece in @pieces {
     if piece.joints.find_where(joint => joint.spot == spot) is some(j) { return (i, j) }
   }
@@ -107,6 +113,10 @@ fn Vine.find(self, spot: Spot) -> (Size, Size)? {
 pub fn Vine.tend(edit self, spot: Spot, job: Tending) -> Hitch? {
   claim @stored() == (old self).stored() and @built() == (old self).built() and @cuts == old @cuts
   claim @is_no_worse_than(old self)
+  claim every other: Spot {
+    if (old self).has_joint_at(other) { @has_joint_at(other) }
+  }
+
   claim every days: DayCount {
     if (old self).is_in_bounds(days) { @is_in_bounds(days) }
   }
@@ -121,6 +131,12 @@ pub fn Vine.tend(edit self, spot: Spot, job: Tending) -> Hitch? {
 pub fn Vine.cut(edit self, spot: Spot) -> Hitch? {
   claim every days: DayCount {
     if (old self).is_in_bounds(days) { @is_in_bounds(days) }
+  }
+
+  claim (result is none)
+    == (spot != crown and (old self).has_joint_at(spot) and not (old @cuts).has(spot))
+  claim every other: Spot {
+    if (old self).has_joint_at(other) { @has_joint_at(other) }
   }
 
   claim @cuts == if result is none { old @cuts + [spot] } else { old @cuts }
