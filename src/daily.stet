@@ -3,7 +3,7 @@ import server/http
 import server/jobs
 import server/saved_state { Tx }
 import server/store
-import ./plant { obeys, splits_only_from_strain, warns_of_all_strain }
+import ./plant { balances, obeys, splits_only_from_strain, warns_of_all_strain }
 import ./season { Day }
 import ./show { Exhibit }
 import ./state { database, DayKey, EntryKey, State }
@@ -15,6 +15,23 @@ pub fn add_job(edit router: http.Router<Text>) {
 
 // All of a season's plants live the day in one change, so none is ever ahead of another.
 pub fn end_day(edit state: State, edit tx: Tx, season_id: Str) {
+  // What's saved of each plant is the day that its page tells of.
+  claim every key: EntryKey {
+    if key.1 == season_id and (old state).entries.row(key) is not none {
+      (old state).seasons.row(season_id) is some(was)
+        and was.today() is some(ended)
+        and has_lived(old state, state, key, ended, was.known_weather()[ended - 1])
+    }
+  }
+
+  // The last day ends with the show, where each plant is judged as it stands after that day.
+  claim every grower: Text {
+    key = (grower, season_id)
+    if state.seasons.row(season_id)?.is_over() == true and (old state).placings.row(key) is none {
+      is_judged(state, key)
+    }
+  }
+
   var season = state.seasons.get(season_id) else panic("a season that's due is there")
   day = season.today() else panic("a season that's over is never due")
   weather = season.end_day(tx.now)
@@ -108,9 +125,17 @@ spec fn has_lived(before: State, after: State, key: EntryKey, day: Day, weather:
     and after.orders.row(page_key) is none
     and page.weather == weather
     and obeys(before.orders_for(page_key), page.events, was.plant.vine, now.plant.vine)
+    and balances(page, was.plant.vine, now.plant.vine)
     and now.plant.vine.is_in_bounds(day)
     and warns_of_all_strain(page, now.plant.vine)
     and splits_only_from_strain(was.plant.vine, now.plant.vine)
+}
+
+// Whether this plant, if there is one, is placed with its own fruit, weighed by its own heft.
+spec fn is_judged(state: State, key: EntryKey) -> Bool {
+  entry = state.entries.row(key) else return true
+  state.hefts.row(key) is some(heft)
+    and state.placings.row(key)?.exhibit == show.exhibit(entry.plant, heft)
 }
 
 // This is the only place where a fruit is weighed, as a claim in main.stet says.
@@ -121,10 +146,7 @@ pub fn hold_show(edit state: State, season_id: Str) {
   // Each grower in the season is placed with their own plant's fruit, weighed by its own heft.
   claim every grower: Text {
     key = (grower, season_id)
-    if state.entries.row(key) is some(entry) and (old state).placings.row(key) is none {
-      state.hefts.row(key) is some(heft)
-        and state.placings.row(key)?.exhibit == show.exhibit(entry.plant, heft)
-    }
+    if (old state).placings.row(key) is none { is_judged(state, key) }
   }
 
   // Nobody else is placed, and other seasons' results stay as they were.

@@ -33,9 +33,7 @@ pub fn Plant.live(edit self, day: Day, weather: Weather, orders: [Order]) -> Pag
   claim never panics
   claim @vine.is_in_bounds(day)
 
-  claim result.pieces.sum(piece => piece.sugar_mg.spent()) + @vine.stored()
-    == result.pieces.sum(piece => piece.sugar_mg.made) + (old @vine).stored()
-  claim @vine.built() == (old @vine).built() + result.pieces.sum(piece => piece.sugar_mg.growth())
+  claim balances(result, old @vine, @vine)
 
   // Together, these say that a fruit splits only if the last page warned of it.
   claim warns_of_all_strain(result, @vine) and splits_only_from_strain(old @vine, @vine)
@@ -65,6 +63,14 @@ pub fn Plant.live(edit self, day: Day, weather: Weather, orders: [Order]) -> Pag
 
   events.append(@vine.fruit().filter_map(placed => fruit_news(placed, day)))
   Page { weather, care: @care, soil: @soil, pieces, tapes: @tapes(), events }
+}
+
+// Whether all that the page says was spent had been made or stored, and all that grew was paid for.
+pub spec fn balances(page: Page, before: Vine, after: Vine) -> Bool {
+  opaque
+  page.pieces.sum(piece => piece.sugar_mg.spent()) + after.stored()
+      == page.pieces.sum(piece => piece.sugar_mg.made) + before.stored()
+    and after.built() == before.built() + page.pieces.sum(piece => piece.sugar_mg.growth())
 }
 
 pub spec fn warns_of_all_strain(page: Page, vine: Vine) -> Bool {
