@@ -35,6 +35,10 @@ pub fn Fruit.has_set(self) -> Bool { @age >= setting_age }
 // The diary has a warning for each day that ends like this.
 pub fn Fruit.is_strained(self) -> Bool { @fate is :sound and @strain >= warning_strain }
 
+spec fn Fruit.could_split_next(self) -> Bool {
+  @fate is :sound and @strain + fastest_rise >= splitting_strain
+}
+
 // Limits that no fruit passes in this many days. Its joint limits its sugar.
 pub fn Fruit.is_in_bounds(self, days: DayCount) -> Bool {
   @age <= days and @tan <= 50 * days and @millilitres <= @sugar
@@ -63,6 +67,11 @@ pub fn Fruit.grow(edit self, fed: Mg, climate: Climate, day: Day) {
   proved require fed == 0 or @fate is :sound
   claim @sugar == old @sugar + fed
   claim if @fate != old @fate { @fate == :split(day) and (old self).is_strained() }
+
+  // It ends two days running under strain before it splits, so one missed warning isn't the only
+  // one.
+  claim if not (old self).is_strained() { not @could_split_next() }
+  claim if @fate != old @fate { (old self).could_split_next() }
   claim if old @fate is not :sound { self == old self }
   claim if (old self).is_in_bounds(day - 1) { @is_in_bounds(day) }
 

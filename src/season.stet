@@ -55,6 +55,12 @@ pub fn Season.is_over(self) -> Bool { @days_done == season_days }
 // The weather from the first day to the end of the forecast.
 pub fn Season.known_weather(self) -> [Weather] { @weather.first_items(@days_done + forecast_days) }
 
+// Whether they're one season, perhaps on different days.
+pub fn Season.is_same_as(self, other: Season) -> Bool {
+  (@name, @starts_at, @day_seconds) == (other.name, other.starts_at, other.day_seconds)
+    and @weather == other.weather
+}
+
 // Whether two seasons are alike in all but the weather after the next three days.
 pub spec fn Season.differs_only_later(self, other: Season) -> Bool {
   (@name, @starts_at, @day_seconds, @days_done, @day_ends_at)

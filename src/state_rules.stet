@@ -23,6 +23,22 @@ pub fn check_seasons(before: State, after: State, edit tx: Tx) {
   // This isn't proved, since it's the job library that waits until a day is due.
   tx.guard_rule("a season goes a day at a time, and never early", one_day_at_a_time)
 
+  stays_as_opened = after.seasons.all_changes(before.seasons, (_, was, now) => {
+    was is not some(earlier) or now?.is_same_as(earlier) == true
+  })
+
+  kept_stays_as_opened =
+    tx.keeps_rule("a season keeps its calendar and its weather", stays_as_opened)
+  proved require kept_stays_as_opened
+
+  time_to_read = after.seasons.all_changes(before.seasons, (_, _, now) => {
+    season = now else return true
+    season.is_over() or season.day_ends_at >= tx.now + Duration.from_seconds(season.day_seconds) / 2
+  })
+
+  kept_time_to_read = tx.keeps_rule("a day lasts at least half its length", time_to_read)
+  proved require kept_time_to_read
+
   nobody_left_out = after.seasons.all_changes(before.seasons, (id, _, _) => {
     day = days_done(after, id)
     before.entry_keys(id).all(((grower, _)) => after.diary.has((grower, id, day)))

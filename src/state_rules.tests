@@ -65,6 +65,26 @@ test "a season goes a day at a time, and never early" {
   expect early.broken_rule is some(broken) and "{broken.text()}" == rule
 }
 
+test "a season keeps its calendar and its weather" {
+  var other_weather = Season("Winter", Moment.epoch(), 60, _ => 0)
+  var other_calendar = known_season(day_seconds: 61)
+  _ = (other_weather.end_day(Moment.epoch() + 60s), other_calendar.end_day(Moment.epoch() + 60s))
+  for other in [other_weather, other_calendar] {
+    expect broken_rule(with_season(), "", state => state.seasons.put("s", other))
+      == "a season keeps its calendar and its weather"
+  }
+}
+
+test "a day lasts at least half its length" {
+  // The first day is worked out late, as though it were on time.
+  before = with_season()
+  var after = copy before, late = saved_state.fake_tx("", Moment.epoch() + 91s)
+  end_day(edit after)
+  saved_state.run_rules(before, after, edit late)
+  expect late.broken_rule is some(broken)
+    and "{broken.text()}" == "a day lasts at least half its length"
+}
+
 test "every plant lives each day of its season" {
   expect broken_rule(with_ann(), "", state => end_day(edit state)) == ""
   expect broken_rule(with_ann(), "", state => {
