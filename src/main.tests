@@ -329,6 +329,28 @@ test "after an outage, there's still half a day to read each warning" with scena
   })
 }
 
+test "a server that keeps going down doesn't split a fruit on warnings that nobody could read"
+    with scenarios {
+  set_time_limit(120s)
+  with_luck(() => {
+    season = open_season()
+    ann = sow("ann", season)
+    force_fruit(ann, season, ["m2s3", "m9"], [20, 30, 40])
+    wait(10s)
+    wait_days(49)
+    for _ in 0..3 {
+      kill()
+      wait(1m)
+      start([])
+      wait(1s)
+    }
+
+    expect strain_news(ann, season) == []
+    wait(30s)
+    expect strain_news(ann, season) == [(50, "strain_warning", "m2s3")]
+  })
+}
+
 test "a whole season, from sowing to the show" with scenarios {
   set_time_limit(120s)
   with_server(() => {
