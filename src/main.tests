@@ -105,6 +105,22 @@ test "the days that an outage missed aren't worked out in a burst" with scenario
   })
 }
 
+test "after any outage, the day goes on for half its length, and then it does end" with scenarios {
+  with_server(() => {
+    season = open_season()
+    for down in [0s, 20s, 45s, 10m] {
+      for up in [1s, 28s, 28s, 62s] {
+        before = today(season)
+        kill()
+        wait(down)
+        start([])
+        wait(up)
+        expect (today(season) > before) == (up > 1m)
+      }
+    }
+  })
+}
+
 test "a grower sees their own seedling, and nobody else does" with scenarios {
   with_server(() => {
     season = open_season()
