@@ -5,7 +5,9 @@
   makes one. There is a sixth order, `cut`, and nothing else cuts.
 - **Who starts a season?** A steward, whom the operator names. Anyone may join and enter.
 - **Is a warning that nobody could have read a warning?** Taken as no. After an outage the missed
-  days aren't worked out in one burst, so the show can be later than it was announced.
+  days aren't worked out in one burst, and none ends until the server has been up for a while, so the
+  show can be later than it was announced. That wait is an hour at most. A longer one would give more
+  time to read, but a server that's restarted more often than that never ends a day.
 - **May a grower show several fruit?** No. Their heaviest unsplit fruit is entered for them.
 
 ## Rules that must always hold
@@ -24,6 +26,8 @@
 - A day has at most 320 orders, and a season at most 1,000 plants.
 - A season starts now or within 366 days, and its day lasts from a second to a week. It can't be
   changed or called off.
+- No day ends until the server has been up for half a day's length, or an hour if that's less. One that
+  falls due sooner is put off until then.
 - A day never lasts less than half its length, so after an outage a season catches up at double speed.
 - A grower may sow until the last day ends, and has only the days that are left. There's no second
   seed, and the steward may enter like anyone else.

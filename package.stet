@@ -9,6 +9,8 @@ limits src/main.stet
   // Only the show looks at a seed's heft, and only the daily job holds the show.
   only src/show may use src/scales.stet except src/scales.Heft.draw
   only src/daily may use src/show.stet
+  // No request can hurry a season, or hold it up.
+  only src/daily may use src/season.Season.end_day, src/season.Season.put_off
   // Its numbers can be foretold, and all that this program leaves to chance is secret.
   only deps/otlp may use random.new, random.stream
   nobody may use saved_state.Tx.skip_proof

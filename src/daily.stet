@@ -10,7 +10,28 @@ import ./state { database, DayKey, EntryKey, State }
 import ./weather { Weather }
 
 pub fn add_job(edit router: http.Router<Text>) {
-  router.background(() => jobs.when_due(database, s => s.seasons.times(it => it.day_ends), end_day))
+  router.background(() => {
+    up_since = Clock.now()
+    jobs.when_due(
+      database,
+      s => s.seasons.times(it => it.day_ends),
+      (state, tx, season_id) => { end_or_put_off(edit state, edit tx, season_id, up_since) },
+    )
+  })
+}
+
+// Nobody could read their diary while the server was down, so a day that falls due soon after it
+// starts is put off.
+pub fn end_or_put_off(edit state: State, edit tx: Tx, season_id: Str, up_since: Moment) {
+  claim (old state).seasons.row(season_id) is some(was)
+    and state.seasons.row(season_id) is some(now)
+    and (now.days_done > was.days_done) == (tx.now >= up_since + was.reading_time())
+
+  var season = state.seasons.get(season_id) else panic("a season that's due is there")
+  read_by = up_since + season.reading_time()
+  if tx.now >= read_by { return end_day(edit state, edit tx, season_id) }
+  season.put_off(read_by)
+  state.seasons.put(season_id, season)
 }
 
 // All of a season's plants live the day in one change, so none is ever ahead of another.

@@ -99,9 +99,11 @@ test "the days that an outage missed aren't worked out in a burst" with scenario
     wait(10m)
     start([])
     wait(10s)
-    expect today(season) == 2
-    wait(30s)
-    expect today(season) == 3
+    expect today(season) == 1
+    for on in 2..=3 {
+      wait(30s)
+      expect today(season) == on
+    }
   })
 }
 
@@ -118,6 +120,19 @@ test "after any outage, the day goes on for half its length, and then it does en
         expect (today(season) > before) == (up > 1m)
       }
     }
+  })
+}
+
+test "a restart puts off a long day by an hour at most" with scenarios {
+  with_server(() => {
+    season = open_with_weather(1, `{"name":"Winter"}`)
+    kill()
+    wait(day)
+    start([])
+    wait(59m)
+    expect today(season) == 1
+    wait(2m)
+    expect today(season) == 2
   })
 }
 
@@ -336,7 +351,7 @@ test "after an outage, there's still half a day to read each warning" with scena
     kill()
     wait(10m)
     start([])
-    wait(28s)
+    wait(58s)
     expect strain_news(ann, season) == [(50, "strain_warning", "m2s3")]
     wait(30s)
     expect strain_news(ann, season).last() == (51, "strain_warning", "m2s3")

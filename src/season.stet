@@ -72,6 +72,16 @@ pub spec fn Season.differs_only_later(self, other: Season) -> Bool {
 // speed, and there's always time to read one day's warning before the next day is worked out.
 fn Season.shortest_day(self) -> Duration { @day_length() / 2 }
 
+// How long the server has to have been up before it ends a day, so that the last page could be
+// read. It's an hour at most, or frequent restarts would stall a season of long days.
+pub fn Season.reading_time(self) -> Duration {
+  claim result == min(Duration.from_seconds(@day_seconds) / 2, 1h)
+
+  min(@shortest_day(), 1h)
+}
+
+pub fn Season.put_off(edit self, until: Moment) { @day_ends_at = max(@day_ends_at, until) }
+
 fn Season.planned_end(self, day: Int) -> Moment { @starts_at + @day_length() * day }
 
 // When the show is due, as things stand.

@@ -14,8 +14,11 @@ pub fn check_seasons(before: State, after: State, edit tx: Tx) {
   proved require kept_opened_by_steward
 
   one_day_at_a_time = after.seasons.all_changes(before.seasons, (_, was, now) => match (was, now) {
-    (some(earlier), some(later)) =>
+    (some(earlier), some(later)) => if later.days_done == earlier.days_done {
+      not earlier.is_over()
+    } else {
       later.days_done == earlier.days_done + 1 and tx.now >= earlier.day_ends_at
+    }
     (none, some(opened)) => opened.days_done == 0
     (_, none) => false
   })
@@ -31,8 +34,12 @@ pub fn check_seasons(before: State, after: State, edit tx: Tx) {
     tx.keeps_rule("a season keeps its calendar and its weather", stays_as_opened)
   proved require kept_stays_as_opened
 
-  time_to_read = after.seasons.all_changes(before.seasons, (_, _, now) => {
+  time_to_read = after.seasons.all_changes(before.seasons, (_, was, now) => {
     season = now else return true
+    if was is some(earlier) and earlier.days_done == season.days_done {
+      return season.day_ends_at >= earlier.day_ends_at
+    }
+
     season.is_over() or season.day_ends_at >= tx.now + Duration.from_seconds(season.day_seconds) / 2
   })
 
@@ -41,7 +48,8 @@ pub fn check_seasons(before: State, after: State, edit tx: Tx) {
 
   nobody_left_out = after.seasons.all_changes(before.seasons, (id, _, _) => {
     day = days_done(after, id)
-    before.entry_keys(id).all(((grower, _)) => after.diary.has((grower, id, day)))
+    day == days_done(before, id)
+      or before.entry_keys(id).all(((grower, _)) => after.diary.has((grower, id, day)))
   })
 
   tx.guard_rule("every plant lives each day of its season", nobody_left_out)

@@ -65,6 +65,19 @@ test "a season goes a day at a time, and never early" {
   expect early.broken_rule is some(broken) and "{broken.text()}" == rule
 }
 
+test "a day may be put off, which changes no plant, but a show that has been held may not" {
+  var before = with_ann()
+  put_off = Moment.epoch() + 24h
+  expect broken_rule(before, "", state => {
+    _ = state.seasons.update("s", season => season.put_off(put_off))
+  }) == ""
+
+  for _ in 0..season_days { end_day(edit before) }
+  expect broken_rule(before, "", state => {
+    _ = state.seasons.update("s", season => season.put_off(put_off))
+  }) == "a season goes a day at a time, and never early"
+}
+
 test "a season keeps its calendar and its weather" {
   var other_weather = Season("Winter", Moment.epoch(), 60, _ => 0)
   var other_calendar = known_season(day_seconds: 61)
@@ -83,6 +96,12 @@ test "a day lasts at least half its length" {
   saved_state.run_rules(before, after, edit late)
   expect late.broken_rule is some(broken)
     and "{broken.text()}" == "a day lasts at least half its length"
+
+  // A day that was put off is brought forward again.
+  var put_off = with_season()
+  _ = put_off.seasons.update("s", season => season.put_off(Moment.epoch() + 90s))
+  expect broken_rule(put_off, "", state => state.seasons.put("s", winter()))
+    == "a day lasts at least half its length"
 }
 
 test "every plant lives each day of its season" {
