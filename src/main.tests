@@ -92,6 +92,18 @@ test "anyone can follow a season's days and weather" with scenarios {
   })
 }
 
+test "seasons are listed newest first, a page at a time, each as it was when it was opened"
+    with scenarios {
+  with_server(() => {
+    steward = log_in("steward")
+    opened = List.filled_by(3, _ => steward.post("/seasons", `{"name":"Winter"}`).body)
+    first = anonymous().get("/seasons?limit=2")
+    expect first.json_at("seasons") == "[{opened[2]},{opened[1]}]"
+    expect anonymous().get("/seasons?limit=2&from={first.text_at("next")}").body
+      == "\{\"seasons\":[{opened[0]}]}"
+  })
+}
+
 test "the days that an outage missed aren't worked out in a burst" with scenarios {
   with_server(() => {
     season = open_season()

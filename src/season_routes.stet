@@ -98,6 +98,6 @@ fn open(caller: Staff<Text>, request: Request, new: NewSeason) -> Response {
     id = tx.new_id()
     season = Season(new.name, starts_at, new.day_seconds, roll: n => Random.below(n))
     state.seasons.insert(id, season)
-    Created(view(id, season)).respond()
+    Created(calendar(state, id)).respond()
   })
 }
