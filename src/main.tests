@@ -223,6 +223,15 @@ test "orders wait for their day, and can be rewritten or withdrawn until then" w
   })
 }
 
+test "no copy of a replaced sheet is kept under its idempotency key" with scenarios {
+  with_server(() => {
+    season = open_season()
+    ann = sow("ann", season).with_header("idempotency-key", "first")
+    expect order(ann, season, 1, water_60).status() == 200
+    expect order(ann, season, 1, "").body == `{"day":1,"orders":[]}`
+  })
+}
+
 test "an order that makes no sense is refused" with scenarios {
   with_server(() => {
     season = open_season()
