@@ -24,6 +24,7 @@
 - A day's orders are carried out in the order given, before that day's growth. They can be changed
   until the day is worked out. One that can't be done is skipped, and the diary says why.
 - A day has at most 320 orders, and a season at most 1,000 plants.
+- Leaving orders ignores an `idempotency-key` header, so the last sheet to arrive is the one that counts.
 - A season starts now or within 366 days, and its day lasts from a second to a week. It can't be
   changed or called off.
 - No day ends until the server has been up for half a day's length, or an hour if that's less. One that

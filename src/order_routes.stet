@@ -2,6 +2,7 @@
 import error
 import json { Json }
 import server/http { Request, Response, SignedIn }
+import server/rules
 import server/verbs { Verbs }
 import ./order { Orders }
 import ./plot_routes { own_entry, today_or_refuse }
@@ -19,7 +20,8 @@ pub data DayView is Json { day: Int, orders: Orders }
 // An order may name a joint that hasn't grown yet, so only the diary can say whether it was
 // possible.
 fn leave(caller: SignedIn<Text>, request: Request, id: Str, day: Day, new: NewOrders) -> Response {
-  database.write(request, caller, (state, tx) => {
+  // Sending a sheet twice does no harm, and keeping each reply would let one grower fill the disk.
+  database.write(request, rules.caller(caller).ignore_idempotency_key(), (state, tx) => {
     http.json_of(200, replace_day(edit state, tx.user_id, id, day, new.orders))
   })
 }
