@@ -7,7 +7,7 @@ import server/verbs { Verbs }
 import ./order { Orders }
 import ./plot_routes { own_entry, today_or_refuse }
 import ./season { Day }
-import ./state { database, OrderSheet, State }
+import ./state { database, days_from, OrderSheet, State }
 
 pub fn add_routes(edit router: http.Router<Text>) {
   router.write("PUT /seasons/:id/plant/orders/:day", leave)
@@ -74,6 +74,6 @@ pub fn waiting(state: State, grower: Str, id: Str) -> WaitingView {
   }
 
   _ = own_entry(state, grower, id)
-  rows = state.orders.all().under((grower, id)).to_list()
-  WaitingView { days: rows.map((((_, _, day), sheet)) => DayView { day, orders: sheet.orders }) }
+  rows = days_from(state.orders, grower, id, 1)
+  WaitingView { days: rows.map(((day, sheet)) => DayView { day, orders: sheet.orders }) }
 }

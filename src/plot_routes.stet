@@ -3,7 +3,6 @@
 import error
 import json { Json }
 import server/http { Created, Reply, Request, Response, SignedIn }
-import server/store
 import server/verbs { Verbs }
 import ./climate { Care }
 import ./diary { Event, Page, PieceDay, Tape }
@@ -13,7 +12,7 @@ import ./scales { Heft }
 import ./season { Day, Name, Season, season_days }
 import ./sketch
 import ./spot { Spot }
-import ./state { database, DayKey, Entry, State }
+import ./state { database, days_from, Entry, State }
 import ./weather { Weather }
 
 pub fn add_routes(edit router: http.Router<Text>) {
@@ -182,30 +181,6 @@ pub fn own_diary(state: State, grower: Str, id: Str, from: Day) -> DiaryView {
 
   _ = own_entry(state, grower, id)
   DiaryView {
-    pages: saved_pages(state.diary, grower, id, from).map(((day, page)) => page_view(day, page)),
+    pages: days_from(state.diary, grower, id, from).map(((day, page)) => page_view(day, page)),
   }
-}
-
-// The first claim says just what it returns, so that secrets.stet can compare two calls.
-fn saved_pages(
-  diary: store.Table<DayKey, Page, store.OnDisk>,
-  grower: Str,
-  id: Str,
-  from: Day,
-) -> List<(Int, Page)> {
-  claim result
-    == range_list(from, season_days + 1).filter_map(day => (day, try diary.row((grower, id, day))))
-  claim every day in from..=season_days {
-    if diary.row((grower, id, day)) is some(page) { result.has((day, page)) }
-  }
-
-  var pages = List<(Int, Page)>()
-  for day in from..season_days + 1 {
-    invariant pages
-      == range_list(from, day).filter_map(seen => (seen, try diary.row((grower, id, seen))))
-
-    if diary.get((grower, id, day)) is some(page) { pages.push((day, page)) }
-  }
-
-  pages
 }

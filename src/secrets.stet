@@ -88,12 +88,18 @@ pub fn diary(edit one: State, edit other: State, grower: Str, id: Str, from: Day
   same(edit one, edit other, state => plot_routes.own_diary(state, grower, id, from))
 }
 
-pub fn waiting_orders(edit one: State, edit other: State, grower: Str, id: Str) -> ProofOnly<Bool>
+pub fn waiting_orders(one: State, other: State, grower: Str, id: Str) -> ProofOnly<Bool>
     fails nothing {
   proved require differ_only_in_secrets(one, other)
   claim result
 
-  same(edit one, edit other, state => order_routes.waiting(state, grower, id))
+  first = outcome(() => order_routes.waiting(one, grower, id))
+  second = outcome(() => order_routes.waiting(other, grower, id))
+  prove (first is :replied(_)) == (second is :replied(_))
+  prove if first is :refused(a) and second is :refused(b) { identical(a, b) }
+  prove if first is :replied(a) and second is :replied(b) { a.days.size == b.days.size }
+  prove if first is :replied(a) and second is :replied(b) { a == b }
+  proof_only(identical(first, second))
 }
 
 pub fn new_orders(

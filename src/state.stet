@@ -5,7 +5,7 @@ import ./diary { Page }
 import ./order { Order, Orders }
 import ./plant { Plant, warns_of_all_strain }
 import ./scales { Heft }
-import ./season { Day, Name, Season }
+import ./season { Day, Name, Season, season_days }
 import ./show { Placing }
 import ./state_rules
 
@@ -59,6 +59,31 @@ pub fn State.entry_keys(self, season_id: Str) -> List<EntryKey> {
   claim result.all_distinct(key => key)
 
   @entries.all_with_key(it => it.season, season_id).keys()
+}
+
+// One plant's rows from this day on, each with its day.
+pub fn days_from<V: store.Row + Equal + Copy + Owned + store.DiskRow>(
+  rows: store.Table<DayKey, V, store.OnDisk>,
+  grower: Str,
+  id: Str,
+  from: Day,
+) -> List<(Int, V)> {
+  // This says just what it returns, so that secrets.stet can compare two calls.
+  claim result
+    == range_list(from, season_days + 1).filter_map(day => (day, try rows.row((grower, id, day))))
+  claim every day in from..=season_days {
+    if rows.row((grower, id, day)) is some(row) { result.has((day, row)) }
+  }
+
+  var found = List<(Int, V)>()
+  for day in from..season_days + 1 {
+    invariant found
+      == range_list(from, day).filter_map(seen => (seen, try rows.row((grower, id, seen))))
+
+    if rows.get((grower, id, day)) is some(row) { found.push((day, row)) }
+  }
+
+  found
 }
 
 pub spec fn State.orders_for(self, key: DayKey) -> [Order] { @orders.row(key)?.orders else [] }
