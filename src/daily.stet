@@ -85,13 +85,6 @@ fn grow_plants(edit state: State, season_id: Str, day: Day, weather: Weather) {
 
   keys = state.entry_keys(season_id)
   for done, key in keys {
-    invariant identical(state, State {
-      ..old state,
-      entries: state.entries,
-      orders: state.orders,
-      diary: state.diary,
-    })
-
     invariant every other: EntryKey {
       if keys[..done].has(other) {
         has_lived(old state, state, other, day, weather)
@@ -189,7 +182,6 @@ pub fn hold_show(edit state: State, season_id: Str) {
   (keys, exhibits) = gather(state, season_id)
   placings = show.place(exhibits)
   for at, placing in placings {
-    invariant identical(state, State { ..old state, placings: state.placings })
     invariant every i in 0..at { state.placings.row(keys[i]) == placings[i] }
     invariant every key: EntryKey {
       keys[..at].has(key) or state.placings.row(key) == (old state).placings.row(key)

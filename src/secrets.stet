@@ -88,6 +88,7 @@ pub fn diary(edit one: State, edit other: State, grower: Str, id: Str, from: Day
   same(edit one, edit other, state => plot_routes.own_diary(state, grower, id, from))
 }
 
+// This makes its two calls itself, since the proof isn't found through `same`.
 pub fn waiting_orders(one: State, other: State, grower: Str, id: Str) -> ProofOnly<Bool>
     fails nothing {
   proved require differ_only_in_secrets(one, other)
@@ -95,10 +96,6 @@ pub fn waiting_orders(one: State, other: State, grower: Str, id: Str) -> ProofOn
 
   first = outcome(() => order_routes.waiting(one, grower, id))
   second = outcome(() => order_routes.waiting(other, grower, id))
-  prove (first is :replied(_)) == (second is :replied(_))
-  prove if first is :refused(a) and second is :refused(b) { identical(a, b) }
-  prove if first is :replied(a) and second is :replied(b) { a.days.size == b.days.size }
-  prove if first is :replied(a) and second is :replied(b) { a == b }
   proof_only(identical(first, second))
 }
 

@@ -77,9 +77,6 @@ pub fn days_from<V: store.Row + Equal + Copy + Owned + store.DiskRow>(
 
   var found = List<(Int, V)>()
   for day in from..season_days + 1 {
-    invariant found
-      == range_list(from, day).filter_map(seen => (seen, try rows.row((grower, id, seen))))
-
     if rows.get((grower, id, day)) is some(row) { found.push((day, row)) }
   }
 
