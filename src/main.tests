@@ -201,6 +201,20 @@ test "whatever fails, no plant skips a day or lives one twice" with scenarios {
   })
 }
 
+test "no day ends while the disk is full, and none is skipped once there's room" with scenarios {
+  with_server(() => {
+    season = open_season()
+    ann = sow("ann", season)
+    scenarios.set_disk_fault(:full)
+    wait(3m)
+    expect today(season) == 1
+    scenarios.set_disk_fault(:ok)
+    expect becomes_true(15m, () => today(season) == 3)
+    diary = ann.get("{season}/plant/diary")
+    expect diary.int_at("pages.size") == 2 and diary.int_at("pages.1.day") == 2
+  })
+}
+
 test "orders wait for their day, and can be rewritten or withdrawn until then" with scenarios {
   with_server(() => {
     season = open_season()
