@@ -9,7 +9,8 @@ time, and your diary says how it went. On show day the heaviest unsplit fruit wi
     stet build
     STEWARD_NAME=steward STEWARD_PASSWORD='choose a password' tmp/main
 
-It listens on `HOST` and `PORT` (127.0.0.1:8080), and keeps its data in `DATA` (data/). The steward
+It listens on `HOST` and `PORT` (127.0.0.1:8080), and keeps its data in `DATA` (data/). Back that up
+before you upgrade from a build that kept its diaries in memory, since it can't go back. The steward
 opens a season. A day lasts a real day unless `day_seconds` says otherwise, so this one takes ten
 minutes:
 
@@ -88,37 +89,46 @@ right caller, or writing a reply as JSON, which are tested. The proofs take the 
 its tables do.
 
 **Proved,** for any plant, orders and weather:
-1. *Sugar.* Each day, the sugar that a plant spends plus what it has left is exactly what it made
-   plus what it had stored. No store goes below zero, and all the sugar in new roots, joints and
-   fruit was paid. That a plant grows at all is only tested.
-2. *Cuts.* No piece of a vine has joints on both sides of a cut, no tip grows into one, and the sugar
-   accounts balance in each piece by itself. A piece that none of the day's orders touches gets the
-   water, and has the day, that it would have had alone. One with no roots makes no sugar.
+1. *Sugar.* Each day, the sugar that a plant spends plus what it has left is exactly what it made plus
+   what it had stored. No store goes below zero, and all the sugar in new roots, joints and fruit was
+   paid. That holds of the plant and the page that are saved. The sharing out allots all the sugar
+   that's on offer, until nobody wants more. That each joint is then fed its share, and that a plant
+   grows at all, is only tested.
+2. *Cuts.* An order to cut a stem that has grown does cut it, and no cut heals. No piece of a vine has
+   joints on both sides of a cut, no tip grows into one, and the sugar accounts balance in each piece
+   by itself. A piece that none of the day's orders touches gets the water, and has the day, that it
+   would have had alone. One with no roots makes no sugar, and fares the same in wet soil as in dry.
 3. *Warnings.* A fruit splits only if the last page of the saved diary warned of it, at its joint.
-   The next day is set to end at least half a day's length after that page. A grower is sent every
-   page from the day that they ask for, with each warning and split at its joint. The wording is only
-   tested.
+   The next day is set to end at least half a day's length after that page, and is never brought
+   forward. The daily job ends no day until it has been running for that long, or for an hour. A
+   grower is sent every page from the day that they ask for, with each warning and split at its joint.
+   - The wording is only tested, and so is that the job is given the time when it started.
+   - The server can't tell whether growers could reach it while it was up.
 4. *Secrets.* Only the code that holds the show can weigh a fruit, and it runs only once the season
    is over. No reply or refusal under `/seasons/:id` changes if the seeds have other hefts, or the
    weather is different after the forecast (src/secrets.stet). The list of seasons says no more of
    each than its own route does.
-   - The list's order and the reply to opening a season are outside that proof, and so is how long a
-     reply takes. That a day's growth doesn't depend on either secret rests on what the plant is
-     given, which is just that day's weather and its orders, and on tests.
-   - The weather comes in spells from one random 63-bit seed, so past days do hint at later ones.
-5. *The show.* Each grower in the season, and nobody else, is placed with the heaviest unsplit fruit
-   on their own vine, weighed by its own seed's heft. A heavier fruit always has a better place, and
-   equal weights share one. The results list every grower with their own place and weight, or as
-   unplaced, best first. They're refused until the show, and change only when a grower leaves. How
-   size and sugar turn into grams is only tested, and so is that the saved places run 1, 2, 2, 4.
+   - The list's order is outside that proof, and so is how long a reply takes. Opening a season
+     replies with what its own route does. That a day's growth doesn't depend on either secret rests
+     on what the plant is given, which is just that day's weather and its orders, and on tests.
+   - The weather is drawn a day at a time from the system's randomness. It comes in spells of up to a
+     week, so the forecast does hint at the days just after it.
+5. *The show.* As the last day ends, each grower in the season, and nobody else, is placed with the
+   heaviest unsplit fruit on their own vine, weighed by its own seed's heft and rounded down once, to
+   the gram. More grams always mean a better place, and equal weights share one. The results list
+   every grower with their own place and weight, or as unplaced, best first. They're refused until the
+   show, and change only when a grower leaves. That the saved places run 1, 2, 2, 4 is only tested.
 6. *Days.* When a day ends, every plant in the season gets one page, with the weather that was
-   forecast, and a plant changes at no other time. Growing the plants, weighing them and placing
-   them can't overflow or panic, apart from the store's checks on itself.
+   forecast, and a plant changes at no other time. A season keeps its calendar and its weather. Growing
+   the plants, weighing them and placing them can't overflow or panic, apart from the store's checks
+   on itself and its files.
    - That rests on `State.is_valid`, which holds of a new server and is kept by every route and job.
      Saved data isn't checked against all of it, though a plant's bounds are checked each morning.
    - Looking up the season, and finding and saving the show's rows, aren't proved never to panic. It
      is proved that each plant has its heft, and no result yet.
-   - Nothing is proved about time or memory.
+   - Orders are accepted for any day that hasn't ended, are saved and listed as they were sent, and
+     each is answered in turn on that day's page. What each does, but for a cut, is only tested.
+   - Nothing is proved about time, memory or disk space. While the disk is full, no day can end.
 7. *Privacy.* No route or job lets anyone but its grower sow a plant or give it orders, takes an order
    for a day that has ended, or rewrites a diary. The diary and the orders that a grower is sent are
    their own.
@@ -128,11 +138,10 @@ its tables do.
 - The other rules in src/state_rules.stet, which are proved as well.
 
 **Only tested:**
-- That sugar favours the near and the hungry, how sugar turns into size and weight, and that good
-  care wins.
-- That a split has two days of warnings, and that heeding the first saves the fruit.
-- That a plant is given the orders that were left for it, and that growers can't see each other's
-  plants, or tell what orders they have left.
+- That sugar favours the near and the hungry, how sugar turns into size, and that good care wins.
+- That a split has two days of warnings in the diary, and that heeding the first saves the fruit. It's
+  proved that a fruit with no warning can't split on either of its next two days of growth.
+- That growers can't see each other's plants, or tell what orders they have left.
 - That no day or accepted order is lost in a crash, a power cut or a race with the day's end.
 - The largest season, with 1,000 growers and 320 orders from each every day, at a day a second, by
   `slow/full_season.py tmp/main`. It keeps to time in 256 MB. Orders and diaries are on disk, and
