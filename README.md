@@ -77,6 +77,8 @@ to 5% heavy or light.
 | `GET /seasons/:id/plant`, `…/plant/sketch` | its grower | The plant as it stands, in JSON or drawn in text |
 | `PUT /seasons/:id/plant/orders/:day` | its grower | Replaces all of that day's `orders`, for today or any later day. An empty list withdraws them |
 | `GET /seasons/:id/plant/orders` | its grower | The orders that are waiting |
+| `PUT /seasons/:id/plant/standing` | its grower | Replaces the standing orders, until the show. `{}` withdraws them |
+| `GET /seasons/:id/plant/standing` | its grower | The standing orders, or `{}` |
 | `GET /seasons/:id/plant/diary?from=1` | its grower | A page a day: weather, sugar accounts, tapes, strain and events |
 | `GET /healthz` | anyone | Whether the server is ready |
 

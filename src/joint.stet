@@ -34,13 +34,7 @@ pub fn Joint.seedling() -> Joint {
 }
 
 fn Joint.sprouted(spot: Spot) -> Joint {
-  flowers = if spot.side == 0 {
-    spot.main >= 6 and spot.main % 3 == 0
-  } else {
-    spot.side == 3 and spot.main % 2 == 0
-  }
-
-  Joint { spot, fruit: if flowers { Fruit.flower() } else { none } }
+  Joint { spot, fruit: if spot.flowers() { Fruit.flower() } else { none } }
 }
 
 // All the sugar that has been built into this joint.

@@ -296,6 +296,76 @@ test "whatever fails, an order that was taken is carried out" with scenarios {
   })
 }
 
+fn stand(grower: TestClient, season: Str, orders: Str) -> scenarios.Reply {
+  grower.put("{season}/plant/standing", orders)
+}
+
+fn standing_of(grower: TestClient, season: Str) -> Text {
+  grower.get("{season}/plant/standing").body
+}
+
+const example: Text = `{"keep":["m9"],"pinch":true,"bury":true,"soil_percent":75,`
+  + `"ease":{"strain":50,"litres":0,"percent":80}}`
+
+test "standing orders are their grower's own, and last until they're replaced" with scenarios {
+  with_server(() => {
+    (season, other_season) = (open_season(), open_season())
+    (ann, bo) = (sow("ann", season), sow("bo", season))
+    expect ann.post("{other_season}/plant", `{"name":"Spare"}`).status() == 201
+    reply = stand(ann, season, example)
+    expect reply.status() == 200 and reply.body == example
+    kill()
+    start([])
+    expect standing_of(ann, season) == example
+    expect standing_of(bo, season) == "\{}" and standing_of(ann, other_season) == "\{}"
+    for (outsider, status) in [(sign_up("cy"), 404), (anonymous(), 401)] {
+      expect outsider.get("{season}/plant/standing").status() == status
+      expect stand(outsider, season, example).status() == status
+    }
+
+    // The last to arrive counts, even under the same idempotency key.
+    keyed = ann.with_header("idempotency-key", "first")
+    for orders in [`{"keep":["m9","m2s3"],"pinch":false}`, `{}`] {
+      expect stand(keyed, season, orders).body == orders and standing_of(ann, season) == orders
+    }
+
+    expect stand(ann, season, `{"keep":null}`).body == `{}`
+  })
+}
+
+test "standing orders with a bad value are refused by its field, and change nothing"
+    with scenarios {
+  with_server(() => {
+    season = open_season()
+    ann = sow("ann", season)
+    expect stand(ann, season, example).status() == 200
+    for (field, nonsense) in [
+      ("keep[0]", `{"keep":["m7"]}`),
+      ("keep[1]", `{"keep":["m9","m16"]}`),
+      ("keep", `{"keep":[]}`),
+      ("keep", `{"keep":["m9","m9"]}`),
+      ("pinch", `{"pinch":"yes"}`),
+      ("soil_percent", `{"soil_percent":101}`),
+      ("soil_percent", `{"soil_percent":-1,"bury":1}`),
+      ("ease.percent", `{"ease":{"strain":50,"litres":0}}`),
+      ("ease.strain", `{"ease":{}}`),
+      ("ease.strain", `{"ease":{"strain":0,"litres":0,"percent":80}}`),
+      ("ease.strain", `{"ease":{"strain":100,"litres":0,"percent":80}}`),
+      ("ease.litres", `{"ease":{"strain":50,"litres":101,"percent":80}}`),
+      ("ease.percent", `{"ease":{"strain":50,"litres":0,"percent":81}}`),
+    ] {
+      reply = stand(ann, season, nonsense)
+      expect reply.status() == 400 and reply.text_at("field") == field
+    }
+
+    for nonsense in ["", "[]", "null", `{"soil":60}`] {
+      expect stand(ann, season, nonsense).status() == 400
+    }
+
+    expect standing_of(ann, season) == example
+  })
+}
+
 // One long wait would move the clock in jumps, which the season would take for outages.
 fn wait_days(days: Size) {
   for _ in 0..days { wait(1m) }
@@ -432,6 +502,7 @@ test "a whole season, from sowing to the show" with scenarios {
     wait_days(119)
     wait(30s)
     expect today(season) == 120
+    expect stand(cy, season, example).status() == 200
     expect ann.get("{season}/results").text_at("error") == "before_show"
     for path in ["", "/tapes", "/plant", "/plant/diary"] {
       expect not ann.get("{season}{path}").contains("grams")
@@ -451,6 +522,9 @@ test "a whole season, from sowing to the show" with scenarios {
     expect results.json_at("unplaced") == `[{"grower":"cy","plant":"cy's giant"}]`
 
     expect order(bo, season, 120, water_60).text_at("error") == "season_over"
+    too_late = stand(cy, season, `{}`)
+    expect too_late.status() == 409 and too_late.text_at("error") == "season_over"
+    expect standing_of(cy, season) == example
     expect sign_up("di").post("{season}/plant", `{"name":"Late"}`).text_at("error") == "season_over"
     kill()
     start([])
@@ -557,6 +631,7 @@ fn set_up_customer(name: Str) -> Customer {
   wait(60s)
   jobs = ["pinch", "bury", "remove", "cut"].map(job => job_at(job, "m6"))
   _ = order(grower, season, 100, (jobs + [water_60, `{"do":"shade","percent":20}`]).join(","))
+  _ = stand(grower, season, example.replace(`["m9"]`, `["m9","m12"]`))
   Customer {
     people: [grower],
     staff: [log_in("steward")],
@@ -601,6 +676,18 @@ test "nobody else can tell what orders Ann has left" with scenarios {
   })
 }
 
+test "nobody else can tell what standing orders Ann has left" with scenarios {
+  two_worlds.run(with_server, worlds => {
+    season = open_season()
+    (ann, bo) = (sow("ann", season), sow("bo", season))
+    _ = worlds.secretly(
+      owner: ann,
+      outsiders: [bo, log_in("steward"), anonymous()],
+      () => stand(ann, season, example),
+    )
+  })
+}
+
 // Returns the path of a season that starts at 09:01, so that two of them keep the same times.
 fn open_twin_season(weather_seed: Int) -> Text {
   body = `{"name":"Twin","starts_at":"2027-03-01T09:01:00Z","day_seconds":60}`
@@ -616,6 +703,7 @@ fn all_told(people: [TestClient], season: Str) -> List<Text> {
       replies.push(order(person, season, on, job_at("bury", "m1")))
     }
 
+    replies.push(stand(person, season, example))
     for (method, path) in scenarios.served_routes() {
       if method == "GET" and path.strip_prefix("/seasons/:id") is some(rest) {
         replies.push(person.get("{season}{rest}"))
@@ -707,6 +795,8 @@ test "the proofs and tests of the secrets know every route" with scenarios {
         "GET /seasons/:id/plant/diary",
         "GET /seasons/:id/plant/orders",
         "PUT /seasons/:id/plant/orders/:day",
+        "GET /seasons/:id/plant/standing",
+        "PUT /seasons/:id/plant/standing",
       ].map(route => "{route}")
     )
   })

@@ -1,4 +1,5 @@
-// The routes for leaving orders. A day's orders can be rewritten until that day ends.
+// The routes for leaving orders. A day's orders can be rewritten until that day ends, and standing
+// orders until the show.
 import error
 import json { Json }
 import server/http { Request, Response, SignedIn }
@@ -7,11 +8,16 @@ import server/verbs { Verbs }
 import ./order { Orders }
 import ./plot_routes { own_entry, today_or_refuse }
 import ./season { Day }
+import ./standing { Standing }
 import ./state { database, days_from, OrderSheet, State }
 
 pub fn add_routes(edit router: http.Router<Text>) {
   router.write("PUT /seasons/:id/plant/orders/:day", leave)
   router.read("GET /seasons/:id/plant/orders", list)
+
+  // allow(mass-assignment): Every part of the standing orders is the grower's to set.
+  router.write("PUT /seasons/:id/plant/standing", leave_standing)
+  router.read("GET /seasons/:id/plant/standing", show_standing)
 }
 
 data NewOrders is Json { orders: Orders }
@@ -76,4 +82,40 @@ pub fn waiting(state: State, grower: Str, id: Str) -> WaitingView {
   _ = own_entry(state, grower, id)
   rows = days_from(state.orders, grower, id, 1)
   WaitingView { days: rows.map(((day, sheet)) => DayView { day, orders: sheet.orders }) }
+}
+
+fn leave_standing(caller: SignedIn<Text>, request: Request, id: Str, new: Standing) -> Response {
+  // As with a sheet, the last to arrive counts, and no reply is kept.
+  database.write(request, rules.caller(caller).ignore_idempotency_key(), (state, tx) => {
+    http.json_of(200, replace_standing(edit state, tx.user_id, id, new))
+  })
+}
+
+pub fn replace_standing(edit state: State, grower: Str, id: Str, new: Standing) -> Standing {
+  // They're taken at any time before the show, and are saved as they were sent.
+  claim succeeds
+    == ((old state).entries.row((grower, id)) is not none
+      and (old state).seasons.row(id) is some(season)
+      and not season.is_over())
+  claim if succeeds { result == new and state.standing_for((grower, id)) == new }
+  claim state.standing.differs_only_at((old state).standing, (grower, id))
+
+  _ = own_entry(state, grower, id)
+  _ = today_or_refuse(error.found(state.seasons.get(id)))
+  state.standing.put((grower, id), new)
+  new
+}
+
+fn show_standing(caller: SignedIn<Text>, request: Request, id: Str) -> Standing {
+  database.read(request, state => own_standing(state, caller.id, id))
+}
+
+pub fn own_standing(state: State, grower: Str, id: Str) -> Standing {
+  claim succeeds == (state.entries.row((grower, id)) is not none)
+  claim if succeeds {
+    result == (state.standing.row((grower, id)) else Standing {})
+  }
+
+  _ = own_entry(state, grower, id)
+  state.standing_for((grower, id))
 }

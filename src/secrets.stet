@@ -6,6 +6,7 @@ import ./plot_routes
 import ./season { Day, Name }
 import ./season_routes
 import ./show_routes
+import ./standing { Standing }
 import ./state { State }
 
 // Two worlds that may have any hefts at all, and any weather after each season's forecast.
@@ -111,6 +112,27 @@ pub fn new_orders(
   claim result
 
   same(edit one, edit other, state => order_routes.replace_day(edit state, grower, id, day, orders))
+}
+
+pub fn standing_orders(edit one: State, edit other: State, grower: Str, id: Str) -> ProofOnly<Bool>
+    fails nothing {
+  proved require differ_only_in_secrets(one, other)
+  claim result
+
+  same(edit one, edit other, state => order_routes.own_standing(state, grower, id))
+}
+
+pub fn new_standing_orders(
+  edit one: State,
+  edit other: State,
+  grower: Str,
+  id: Str,
+  new: Standing,
+) -> ProofOnly<Bool> fails nothing {
+  proved require differ_only_in_secrets(one, other)
+  claim result
+
+  same(edit one, edit other, state => order_routes.replace_standing(edit state, grower, id, new))
 }
 
 // Each world draws a heft of its own, so this covers the seed that's being sown too.

@@ -48,6 +48,11 @@ pub Spot is FromText {
   }
 }
 
+// Whether a joint that grows here comes with a flower.
+pub fn Spot.flowers(self) -> Bool {
+  if @side == 0 { @main >= 6 and @main % 3 == 0 } else { @side == 3 and @main % 2 == 0 }
+}
+
 // The number of stems between two joints.
 pub fn Spot.distance(self, other: Spot) -> Size {
   if @main == other.main { return (@side - other.side).abs() }

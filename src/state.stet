@@ -7,6 +7,7 @@ import ./plant { Plant, warns_of_all_strain }
 import ./scales { Heft }
 import ./season { Day, Name, Season, season_days }
 import ./show { Placing }
+import ./standing { Standing }
 import ./state_rules
 
 pub data SeasonIndexes { day_ends: store.Due }
@@ -40,6 +41,7 @@ pub type State {
   pub seasons: store.Table<Text, Season, store.InMemory, SeasonIndexes> = store.Table(),
   pub entries: store.Table<EntryKey, Entry, store.InMemory, EntryIndexes> = store.Table(),
   pub orders: store.Table<DayKey, OrderSheet, store.OnDisk> = store.Table(),
+  pub standing: store.Table<EntryKey, Standing> = store.Table(),
   pub diary: store.Table<DayKey, Page, store.OnDisk> = store.Table(),
   pub hefts: store.Table<EntryKey, Heft> = store.Table(),
   pub placings: store.Table<EntryKey, Placing> = store.Table(),
@@ -85,6 +87,8 @@ pub fn days_from<V: store.Row + Equal + Copy + Owned + store.DiskRow>(
 
 pub spec fn State.orders_for(self, key: DayKey) -> [Order] { @orders.row(key)?.orders else [] }
 
+pub fn State.standing_for(self, key: EntryKey) -> Standing { @standing.get(key) else Standing {} }
+
 // What every change keeps true of the stored data, so that the next day can always be worked out.
 pub spec fn State.is_valid(self) -> Bool {
   (every key: EntryKey { @is_valid_plot(key) }) and every key: DayKey {
@@ -111,9 +115,10 @@ pub proof fn a_new_server_is_valid() { claim State {}.is_valid() }
 // Deletes what a grower leaves behind. The library calls it as that member.
 pub fn State.remove_member(edit self, edit tx: Tx, _member_id: Str) {
   // A new table won't compile until it's listed here.
-  State { seasons: _, entries: _, orders: _, diary: _, hefts: _, placings: _ } = self
+  State { seasons: _, entries: _, orders: _, standing: _, diary: _, hefts: _, placings: _ } = self
   _ = @entries.remove_range(:under(tx.user_id))
   _ = @orders.remove_range(:under(tx.user_id))
+  _ = @standing.remove_range(:under(tx.user_id))
   _ = @diary.remove_range(:under(tx.user_id))
   _ = @hefts.remove_range(:under(tx.user_id))
   _ = @placings.remove_range(:under(tx.user_id))
@@ -124,7 +129,8 @@ pub State is saved_state.Stored {
 
   fn rules(before: State, after: State, edit tx: Tx) {
     // A new table won't compile until it's listed here.
-    State { seasons: _, entries: _, orders: _, diary: _, hefts: _, placings: _ } = after
+    State { seasons: _, entries: _, orders: _, standing: _, diary: _, hefts: _, placings: _ } =
+      after
 
     state_rules.check_seasons(before, after, edit tx)
     state_rules.check_plants(before, after, edit tx)

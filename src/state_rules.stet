@@ -112,6 +112,13 @@ pub fn check_orders(before: State, after: State, edit tx: Tx) {
 
   kept_in_time = tx.keeps_rule("no order is taken for a day that has ended", in_time)
   proved require kept_in_time
+
+  only_own_standing =
+    after.standing.all_changes(before.standing, ((grower, _), _, _) => { grower == tx.user_id })
+
+  kept_only_own_standing =
+    tx.keeps_rule("only its grower changes a plant's standing orders", only_own_standing)
+  proved require kept_only_own_standing
 }
 
 pub fn check_diary(before: State, after: State, edit tx: Tx) {

@@ -7,6 +7,7 @@ import ./plant { Plant }
 import ./scales { Heft }
 import ./season { Season }
 import ./show { Exhibit, Placing }
+import ./standing { Standing }
 import ./state { OrderSheet }
 
 // Returns the rule that stops `user_id` from making this edit, or "" if it's allowed.
@@ -180,6 +181,20 @@ test "no order is taken for a day that has ended" {
     == "no order is taken for a day that has ended"
 }
 
+fn leave_standing(edit state: State, grower: Str) {
+  state.standing.put((grower, "s"), Standing { bury: true })
+}
+
+test "only its grower changes a plant's standing orders" {
+  rule = "only its grower changes a plant's standing orders"
+  var before = with_ann()
+  expect broken_rule(before, "ann", state => leave_standing(edit state, "ann")) == ""
+  expect broken_rule(before, "bo", state => leave_standing(edit state, "ann")) == rule
+  leave_standing(edit before, "ann")
+  expect broken_rule(before, "bo", state => state.standing.remove(("ann", "s"))) == rule
+  expect broken_rule(before, "", state => state.standing.put(("ann", "s"), Standing {})) == rule
+}
+
 test "a diary is never rewritten" {
   rule = "a diary is never rewritten"
   var before = with_ann()
@@ -221,6 +236,7 @@ test "results are written on show day, and never changed" {
 test "a grower who leaves takes all of their rows, and nobody else's" {
   var before = with_ann(), tx = saved_state.fake_tx("ann", Moment.epoch())
   sow(edit before, "bo")
+  for grower in ["ann", "bo"] { leave_standing(edit before, grower) }
   for _ in 0..season_days { end_day(edit before) }
   order_water(edit before, 121)
   var after = copy before
@@ -230,4 +246,6 @@ test "a grower who leaves takes all of their rows, and nobody else's" {
   expect [after.entries.all().keys(), after.hefts.all().keys(), after.placings.all().keys()].all(
     keys => keys == [("bo", "s")]
   )
+
+  expect after.standing.all().keys() == [("bo", "s")]
 }
