@@ -1,7 +1,7 @@
 // The page that each day adds to a plant's diary.
 import json { Json }
 import ./climate { Care }
-import ./joint { Hitch }
+import ./joint { Hitch, Tending }
 import ./ledger { Ledger }
 import ./order { Order }
 import ./spot { Spot }
@@ -16,6 +16,7 @@ pub type Event =
   | split(Spot)
   | wilting(Spot)
   | waterlogged
+  | standing_order(Spot, Tending)
 
 pub data Tape is Json { at: Spot, tape_cm: Size, strain: Percent }
 
@@ -41,6 +42,7 @@ pub fn Event.describe(self) -> Text {
   match self {
     :done(order) => "Done: {order.describe()}."
     :skipped(order, hitch) => "Couldn't {order.describe()}: {hitch.reason}."
+    :standing_order(spot, job) => "Done by standing order: {Order.to_tend(spot, job).describe()}."
     :fruit_set(spot) => "A fruit has set at {spot}."
     :strain_warning(spot) =>
       "The skin is straining at {spot}, and could split. Less water or more shade will slow it."

@@ -51,6 +51,9 @@ pub spec fn Joint.grows_toward(self, spot: Spot) -> Bool { @has_tip and @spot.le
 // Whether it's at this spot, or has the tip that would grow there.
 pub spec fn Joint.takes_up(self, spot: Spot) -> Bool { @spot == spot or @grows_toward(spot) }
 
+// Whether it has a flower, or a fruit that hasn't split.
+pub fn Joint.is_bearing(self) -> Bool { @fruit?.fate == :sound }
+
 pub fn Joint.has_no_roots(self) -> Bool { @roots == 0 }
 
 // Limits that no joint passes in this many days. They're loose, but keep every sum from

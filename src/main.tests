@@ -371,6 +371,26 @@ fn wait_days(days: Size) {
   for _ in 0..days { wait(1m) }
 }
 
+test "standing orders act from the next day to be worked out, and the diary tells of each job"
+    with scenarios {
+  with_server(() => {
+    season = open_season()
+    (ann, bo) = (sow("ann", season), sow("bo", season))
+    wait(10s)
+    wait_days(10)
+    expect order(ann, season, 11, List.filled(320, water_60).join(",")).status() == 200
+    expect stand(ann, season, `{"bury":true}`).status() == 200
+    wait_days(1)
+    expect ann.get("{season}/plant/diary?from=11").json_at("pages.0.events.320")
+      == `{"kind":"standing_order","at":"m1","text":"Done by standing order: bury the stem at m1."}`
+
+    expect stand(ann, season, `{}`).status() == 200
+    wait_days(10)
+    expect not ann.get("{season}/plant/diary?from=12").contains("standing_order")
+    expect not bo.get("{season}/plant/diary").contains("standing_order")
+  })
+}
+
 const flowers: [Str] = [
   "m2s3", "m4s3", "m6", "m6s3", "m8s3", "m9", "m10s3", "m12", "m12s3", "m14s3", "m15",
 ]

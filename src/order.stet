@@ -1,6 +1,7 @@
 // What a grower can ask for. In JSON, "do" names the order, as in {"do":"pinch","at":"m7s4"}.
 import json { Json }
 import ./climate { Litres, Shade }
+import ./joint { Tending }
 import ./spot { Spot }
 
 pub data Watering { litres: Litres }
@@ -19,6 +20,14 @@ pub Order is Json { tag = :member("do") }
 
 // One day's orders. There's room to do every job at every joint.
 pub type Orders = List<Order> where it.size <= 320
+
+pub fn Order.to_tend(at: Spot, job: Tending) -> Order {
+  match job {
+    :pinch => :pinch(Place { at })
+    :bury => :bury(Place { at })
+    :remove => :remove(Place { at })
+  }
+}
 
 pub fn Order.describe(self) -> Text {
   match self {

@@ -35,6 +35,10 @@ pub spec fn Piece.has_joint_at(self, spot: Spot) -> Bool {
   @joints.any(joint => joint.spot == spot)
 }
 
+pub fn Piece.is_bearing_at(self, spot: Spot) -> Bool {
+  @joints.any(joint => joint.spot == spot and joint.is_bearing())
+}
+
 pub spec fn Piece.grows_toward(self, spot: Spot) -> Bool {
   @joints.any(joint => joint.grows_toward(spot))
 }

@@ -9,6 +9,7 @@ import ./order { Order }
 import ./piece { Piece }
 import ./season { Day, DayCount }
 import ./spot { Spot, crown }
+import ./standing { Standing }
 import ./vine { PlacedFruit, Vine, every_piece_fits_the_plot }
 import ./weather { Percent, Weather }
 
@@ -25,8 +26,15 @@ pub fn Plant.seedling() -> Plant {
   Plant { vine: Vine.seedling(), care: Care {}, soil: 55 }
 }
 
-// Carries out the morning's orders, lives the day, and returns its page of the diary.
-pub fn Plant.live(edit self, day: Day, weather: Weather, orders: [Order]) -> Page {
+// Carries out the day's orders and then the standing ones, lives the day, and returns its page of
+// the diary.
+pub fn Plant.live(
+  edit self,
+  day: Day,
+  weather: Weather,
+  orders: [Order],
+  standing: Standing = Standing {},
+) -> Page {
   // A panic here would stall the season for every grower. A seedling starts in bounds, and each day
   // leaves it in bounds for the next.
   require @vine.is_in_bounds(day - 1)
@@ -52,6 +60,7 @@ pub fn Plant.live(edit self, day: Day, weather: Weather, orders: [Order]) -> Pag
   }
 
   var events = @carry_out_all(orders)
+  events.append(standing.tend(edit @vine))
   today = climate.of(weather, @care, @soil)
   @soil = today.soil
   pieces = grow(edit @vine, today, day)

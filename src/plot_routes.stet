@@ -132,6 +132,7 @@ fn event_view(event: Event) -> EventView {
   (kind, at): (Str, Spot?) = match event {
     :done(_) => ("order_done", none)
     :skipped(_, _) => ("order_skipped", none)
+    :standing_order(spot, _) => ("standing_order", spot)
     :fruit_set(spot) => ("fruit_set", spot)
     :strain_warning(spot) => ("strain_warning", spot)
     :split(spot) => ("split", spot)

@@ -53,6 +53,10 @@ pub fn Spot.flowers(self) -> Bool {
   if @side == 0 { @main >= 6 and @main % 3 == 0 } else { @side == 3 and @main % 2 == 0 }
 }
 
+pub fn Spot.is_at_edge(self) -> Bool {
+  if @side == 0 { @main == main_length } else { @side == side_length }
+}
+
 // The number of stems between two joints.
 pub fn Spot.distance(self, other: Spot) -> Size {
   if @main == other.main { return (@side - other.side).abs() }

@@ -1,0 +1,131 @@
+import ./diary { Page }
+import ./luck { weather_of }
+import ./order { Order, Place, Watering }
+import ./plant { Plant }
+import ./weather { Weather }
+
+fn at(name: Str) -> Spot { Spot.read(name) else panic("that's a joint") }
+
+fn read(text: Str) -> Standing { json.decode_strict<Standing>(text) }
+
+fn water(litres: Litres) -> Order { :water(Watering { litres }) }
+
+fn cut(name: Str) -> Order { :cut(Place { at: at(name) }) }
+
+fn remove(name: Str) -> Order { :remove(Place { at: at(name) }) }
+
+const fair = Weather { sky: :fair, sun_percent: 75, celsius: 24, rain_mm: 0 }
+
+const example: Text = `{"keep":["m9"],"pinch":true,"bury":true,"soil_percent":75,`
+  + `"ease":{"strain":50,"litres":0,"percent":80}}`
+
+// What the standing orders did, as in "remove m6".
+fn jobs(page: Page) -> List<Text> {
+  page.events.filter_map(event => {
+    if event is :standing_order(spot, job) { "{job.name} {spot}" } else { none }
+  })
+}
+
+// The joints that have a flower or an unsplit fruit.
+fn bearing(plant: Plant) -> List<Text> {
+  plant.vine.fruit().filter(placed => placed.fruit.fate is :sound).map(placed => "{placed.at}")
+}
+
+// A plant that has filled its plot in 60 days, and has all its fruit.
+fn overgrown() -> Plant {
+  var plant = Plant.seedling()
+  for day in 1..=60 { _ = plant.live(day, fair, [water(60)]) }
+  expect plant.vine.joints().size == 76 and bearing(plant).size == 11
+  plant
+}
+
+test "the jobs come after the sheet, as removals, pinches and burials, each from the crown outward" {
+  var plant = overgrown()
+  standing = read(`{"keep":["m12","m4s3"],"pinch":true,"bury":true}`)
+  sheet: List<Order> = [remove("m8s3"), :bury(Place { at: at("m3") })]
+  page = plant.live(61, fair, sheet, standing)
+  removed = ["m2s3", "m6", "m6s3", "m9", "m10s3", "m12s3", "m14s3", "m15"]
+  pinched = List.filled_by(14, i => "m{i + 1}s4") + ["m15", "m15s4"]
+  buried = [1, 2, 4, 5, 6, 7, 8, 9, 10, 11, 13, 14, 15]
+  expect jobs(page)
+    == removed.map(spot => "remove {spot}")
+      + pinched.map(spot => "pinch {spot}")
+      + buried.map(main => "bury m{main}")
+  expect page.events[..3]
+    == [:done(sheet[0]), :done(sheet[1]), :standing_order(at("m2s3"), :remove)]
+  expect bearing(plant) == ["m4s3", "m12"]
+  expect jobs(plant.live(62, fair, [], standing)).is_empty()
+}
+
+test "a job that's false or left out isn't done" {
+  var plant = overgrown(), left_alone = overgrown()
+  expect plant.live(61, fair, [], read(`{"pinch":false,"bury":false}`))
+    == left_alone.live(61, fair, [])
+  expect jobs(plant.live(62, fair, [], read(`{"pinch":true}`))).all(job => job.starts_with("pinch"))
+  expect jobs(plant.live(63, fair, [], read(`{"bury":true}`))).size == 11
+}
+
+test "each piece is thinned only if it has a fruit that's kept" {
+  var plant = overgrown()
+  _ = plant.live(61, fair, [cut("m12"), cut("m7"), cut("m2s2")], read(`{"keep":["m15","m6"]}`))
+  expect bearing(plant) == ["m2s3", "m6", "m8s3", "m9", "m10s3", "m15"]
+}
+
+test "a rival stays until the kept joint flowers, and is then removed and buried" {
+  var plant = Plant.seedling(), has_flowered = false
+  for days_done, weather in weather_of(each(1, 2, 3)) {
+    is_first_morning = not has_flowered and bearing(plant).has("m9")
+    has_flowered = has_flowered or is_first_morning
+    page = plant.live(days_done + 1, weather, [], read(example))
+    expect jobs(page).filter(job => job.ends_with(" m6"))
+      == if is_first_morning { ["remove m6", "bury m6"] } else { List<Text>() }
+    expect not jobs(page).has("bury m9") and not page.events.any(event => event is :skipped(_, _))
+  }
+
+  expect has_flowered
+}
+
+test "a rival is spared once the sheet removes the kept fruit, or cuts between them" {
+  (standing, order) = (read(`{"keep":["m9"]}`), each(remove("m9"), cut("m12")))
+  var plant = Plant.seedling(), day = 1
+  while not bearing(plant).has("m12") {
+    _ = plant.live(day, fair, [], standing)
+    day += 1
+  }
+
+  expect plant.live(day, fair, [order], standing).events[0] == :done(order)
+  for later in day + 1..=120 { _ = plant.live(later, fair, [], standing) }
+  expect bearing(plant).has("m12")
+}
+
+test "a split fruit is neither removed nor kept" {
+  var plant = Plant.seedling(), day = 1
+  while not plant.vine.fruit().any(placed => placed.fruit.fate is :split(_)) {
+    _ = plant.live(day, fair, [water(70)], read(`{"keep":["m9","m15"],"pinch":true,"bury":true}`))
+    day += 1
+  }
+
+  expect bearing(plant) == ["m15"]
+  expect jobs(plant.live(day, fair, [], read(`{"keep":["m9"],"bury":true}`))).is_empty()
+  expect jobs(plant.live(day + 1, fair, [], read(`{"keep":["m15"],"bury":true}`))).is_empty()
+}
+
+test "whatever the sheet did, every piece keeps a fruit, and each kept fruit stays" (
+  standing: Standing,
+  sheet: List<Order>,
+) {
+  var plant = overgrown()
+  _ = plant.live(61, fair, sheet)
+  var vine = copy plant.vine
+  _ = standing.tend(edit vine)
+  for i, before in plant.vine.pieces {
+    after = vine.pieces[i]
+    expect after.joints.any(joint => joint.is_bearing())
+      == before.joints.any(joint => joint.is_bearing())
+    for j, joint in before.joints {
+      if standing.keep is not some(kept) or kept.any(spot => spot == joint.spot) {
+        expect after.joints[j].fruit == joint.fruit
+      }
+    }
+  }
+}
