@@ -21,6 +21,21 @@ pub fn of(weather: Weather, care: Care, old_soil: Percent) -> Climate {
   Climate { light, celsius, soil: min(wetted, 100) }  // The rest runs off.
 }
 
+// The fewest litres that leave the soil at least this wet, or 100 if no amount would.
+pub fn litres_to_reach(
+  wanted: Percent,
+  weather: Weather,
+  shade: Shade,
+  old_soil: Percent,
+) -> Litres {
+  for litres in 0..100 {
+    care = Care { water_litres: litres, shade_percent: shade }
+    if of(weather, care, old_soil).soil >= wanted { return litres }
+  }
+
+  100
+}
+
 // How fast the plant lives. It's best from 22 to 27 degrees, and heat hurts more than cold.
 pub fn Climate.comfort(self) -> Percent {
   max(100 - 4 * max(22 - @celsius, 0) - 8 * max(@celsius - 27, 0), 10)

@@ -17,6 +17,7 @@ pub type Event =
   | wilting(Spot)
   | waterlogged
   | standing_order(Spot, Tending)
+  | eased
 
 pub data Tape is Json { at: Spot, tape_cm: Size, strain: Percent }
 
@@ -43,6 +44,7 @@ pub fn Event.describe(self) -> Text {
     :done(order) => "Done: {order.describe()}."
     :skipped(order, hitch) => "Couldn't {order.describe()}: {hitch.reason}."
     :standing_order(spot, job) => "Done by standing order: {Order.to_tend(spot, job).describe()}."
+    :eased => "A fruit's skin is under strain, so standing orders gave less water or more shade."
     :fruit_set(spot) => "A fruit has set at {spot}."
     :strain_warning(spot) =>
       "The skin is straining at {spot}, and could split. Less water or more shade will slow it."

@@ -366,6 +366,40 @@ test "standing orders with a bad value are refused by its field, and change noth
   })
 }
 
+test "standing orders that race the day's end count from that day or the next" with scenarios {
+  with_server(() => {
+    season = open_season()
+    growers = [sow("ann", season), sow("bo", season), sow("cy", season)]
+    ends = time.parse(anonymous().get(season).text_at("day_ends_at")) else panic("that's a time")
+    wait(ends - Clock.now() - 2ms)
+    was_early = simulate(only: [], () => tasks.map_index(3, i => {
+      _ = tasks.sleep(2ms * i)
+      expect stand(growers[i], season, `{"soil_percent":100}`).status() == 200
+      today(season) == 1
+    }))
+
+    wait(70s)
+    for i, grower in growers {
+      diary = grower.get("{season}/plant/diary")
+      expect (was_early[i], diary.int_at("pages.0.care.water_litres")) is (_, 100) | (false, 30)
+      expect diary.int_at("pages.1.care.water_litres") == 100
+    }
+  })
+}
+
+test "whatever fails, standing orders that were taken are followed" with scenarios {
+  with_server(() => {
+    season = open_season()
+    ann = sow("ann", season)
+    reply = simulate(() => stand(ann, season, `{"soil_percent":0}`))
+    on = today(season)
+    expect becomes_true(15m, () => today(season) > on)
+    if reply.end is :status(200) {
+      expect ann.get("{season}/plant/diary?from={on}").int_at("pages.0.care.water_litres") == 0
+    }
+  })
+}
+
 // One long wait would move the clock in jumps, which the season would take for outages.
 fn wait_days(days: Size) {
   for _ in 0..days { wait(1m) }
@@ -427,6 +461,56 @@ fn strain_news(grower: TestClient, season: Str) -> List<(Int, Text, Text)> {
   }
 
   news
+}
+
+// The orders that give by hand what this page of a diary says that standing orders did.
+fn copied_orders(page: json.Node) -> Text {
+  care = page.at("care")
+  var orders: List<Text> = [
+    "\{\"do\":\"water\",\"litres\":{care.at("water_litres").int()}}",
+    "\{\"do\":\"shade\",\"percent\":{care.at("shade_percent").int()}}",
+  ]
+
+  for event in page.at("events").items() {
+    if event.at("kind").text() != "standing_order" { continue }
+    for job in ["remove", "pinch", "bury"] {
+      if event.at("text").text().contains(job) { orders.push(job_at(job, event.at("at").text())) }
+    }
+  }
+
+  orders.join(",")
+}
+
+test "Bob copies Ann's standing orders by hand all season, and grows the same plant"
+    with scenarios {
+  set_time_limit(120s)
+  with_luck(() => {
+    // Bob's season has the same weather half a day later, so that he can read Ann's page in time.
+    anns = open_season()
+    ann = sow("ann", anns)
+    expect stand(ann, anns, example).status() == 200
+    wait(30s)
+    bobs = open_season()
+    bob = sow("bob", bobs)
+    wait(45s)
+    for on in 1..=120 {
+      diary = json.parse(ann.get("{anns}/plant/diary?from={on}").body)
+      expect order(bob, bobs, on, copied_orders(diary.at("pages").item(0))).status() == 200
+      wait_days(1)
+    }
+
+    (hers, his) = (ann.get("{anns}/plant/diary"), bob.get("{bobs}/plant/diary"))
+    for at in 0..120 {
+      for part in ["weather", "care", "soil_percent", "pieces", "tapes"] {
+        expect hers.json_at("pages.{at}.{part}") == his.json_at("pages.{at}.{part}")
+      }
+    }
+
+    expect hers.contains(`{"kind":"eased","text":"A fruit's skin is under strain, so`)
+    expect not hers.contains("order_skipped") and not his.contains("order_skipped")
+    expect ann.get("{anns}/plant").json_at("care") == `{"water_litres":30,"shade_percent":0}`
+    expect results_of(anns).placings[0].grams == results_of(bobs).placings[0].grams
+  })
 }
 
 test "a grower reads each warning before the split, and heeding it saves the fruit" with scenarios {

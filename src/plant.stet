@@ -15,6 +15,7 @@ import ./weather { Percent, Weather }
 
 const wilting_below = 60
 
+// `care` is the grower's own settings, which standing orders never change.
 pub type Plant { pub readonly vine: Vine, pub readonly care: Care, pub readonly soil: Percent }
 
 pub Plant is store.Row, Equal
@@ -50,9 +51,9 @@ pub fn Plant.live(
 
   // Neither water nor anything else crosses a cut. A piece that no order touches has the day that
   // it would have had alone, and the soil that they share doesn't depend on the vine.
-  claim @soil == climate.of(weather, @care, old @soil).soil
+  claim @soil == climate.of(weather, result.care, old @soil).soil
   claim every piece in (old @vine).pieces {
-    felt = climate.of(weather, @care, old @soil)
+    felt = climate.of(weather, result.care, old @soil)
     if orders.all(order => leaves_alone(order, piece)) {
       piece.can_live(day)
         and is_among(piece.grown_alone(felt, day), piece.water(felt), @vine, result.pieces)
@@ -61,7 +62,9 @@ pub fn Plant.live(
 
   var events = @carry_out_all(orders)
   events.append(standing.tend(edit @vine))
-  today = climate.of(weather, @care, @soil)
+  care = standing.care(standing.ease_for(@vine), @care, orders, weather, @soil)
+  if care != standing.care(ease: none, @care, orders, weather, @soil) { events.push(:eased) }
+  today = climate.of(weather, care, @soil)
   @soil = today.soil
   pieces = grow(edit @vine, today, day)
 
@@ -71,7 +74,7 @@ pub fn Plant.live(
   }
 
   events.append(@vine.fruit().filter_map(placed => fruit_news(placed, day)))
-  Page { weather, care: @care, soil: @soil, pieces, tapes: @tapes(), events }
+  Page { weather, care, soil: @soil, pieces, tapes: @tapes(), events }
 }
 
 // Whether all that the page says was spent had been made or stored, and all that grew was paid for.

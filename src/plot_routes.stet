@@ -133,6 +133,7 @@ fn event_view(event: Event) -> EventView {
     :done(_) => ("order_done", none)
     :skipped(_, _) => ("order_skipped", none)
     :standing_order(spot, _) => ("standing_order", spot)
+    :eased => ("eased", none)
     :fruit_set(spot) => ("fruit_set", spot)
     :strain_warning(spot) => ("strain_warning", spot)
     :split(spot) => ("split", spot)

@@ -1,11 +1,12 @@
 // Standing orders, by which a grower says once how their plant is to be looked after.
 import json { Json }
-import ./climate { Litres, Shade }
+import ./climate { Care, Litres, Shade }
 import ./diary { Event }
 import ./joint { Tending }
+import ./order { Order }
 import ./spot { Spot, plot }
 import ./vine { Vine }
-import ./weather { Percent }
+import ./weather { Percent, Weather }
 
 pub type FloweringSpot = Spot where it.flowers(), "must be a joint where flowers come"
 
@@ -56,4 +57,36 @@ fn is_rival(spot: Spot, kept: [Spot], vine: Vine) -> Bool {
   not kept.has(spot) and vine.pieces.any(piece => {
     piece.is_bearing_at(spot) and kept.any(at => piece.is_bearing_at(at))
   })
+}
+
+// The limits to keep today, if any unsplit fruit has enough strain for them.
+pub fn Standing.ease_for(self, vine: Vine) -> Ease? {
+  ease = try @ease
+  is_due =
+    vine.fruit().any(placed => placed.fruit.fate is :sound and placed.fruit.strain >= ease.strain)
+  if is_due { ease } else { none }
+}
+
+// The day's water and shade. `own` is the grower's settings as the sheet left them, and `soil` is
+// yesterday's.
+pub fn Standing.care(
+  self,
+  ease: Ease?,
+  own: Care,
+  sheet: [Order],
+  weather: Weather,
+  soil: Percent,
+) -> Care {
+  var care = own
+  if ease is some(limits) and not sheet.any(order => order is :shade(_)) {
+    care.shade_percent = max(care.shade_percent, limits.percent)
+  }
+
+  if sheet.any(order => order is :water(_)) { return care }
+  if @soil_percent is some(wanted) {
+    care.water_litres = climate.litres_to_reach(wanted, weather, care.shade_percent, soil)
+  }
+
+  if ease is some(limits) { care.water_litres = min(care.water_litres, limits.litres) }
+  care
 }

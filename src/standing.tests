@@ -1,6 +1,6 @@
 import ./diary { Page }
 import ./luck { weather_of }
-import ./order { Order, Place, Watering }
+import ./order { Order, Place, Shading, Watering }
 import ./plant { Plant }
 import ./weather { Weather }
 
@@ -9,6 +9,8 @@ fn at(name: Str) -> Spot { Spot.read(name) else panic("that's a joint") }
 fn read(text: Str) -> Standing { json.decode_strict<Standing>(text) }
 
 fn water(litres: Litres) -> Order { :water(Watering { litres }) }
+
+fn shade(percent: Shade) -> Order { :shade(Shading { percent }) }
 
 fn cut(name: Str) -> Order { :cut(Place { at: at(name) }) }
 
@@ -127,5 +129,121 @@ test "whatever the sheet did, every piece keeps a fruit, and each kept fruit sta
         expect after.joints[j].fruit == joint.fruit
       }
     }
+  }
+}
+
+fn care(water_litres: Litres, shade_percent: Shade) -> Care { Care { water_litres, shade_percent } }
+
+const first_day = Weather { sky: :fair, sun_percent: 80, celsius: 19, rain_mm: 0 }
+
+test "watering to the soil gives the fewest litres that reach it, or else 100" {
+  (wanted, litres, soil) = each((60, 80, 60), (70, 100, 64), (40, 0, 44))
+  var plant = Plant.seedling()
+  page = plant.live(1, first_day, [], Standing { soil_percent: wanted })
+  expect page.care == care(litres, 0) and page.soil == soil and plant.care == care(30, 0)
+  expect plant.live(2, first_day, []).care == care(30, 0)
+}
+
+test "a sheet's watering decides its own day, and the next is watered to the soil again" {
+  var plant = Plant.seedling()
+  standing = read(`{"soil_percent":60}`)
+  page = plant.live(1, first_day, [water(10)], standing)
+  expect page.care == care(10, 0) and page.soil == 46 and plant.care == care(10, 0)
+  expect plant.live(2, first_day, [], standing).care == care(100, 0)
+  next = plant.live(3, first_day, [], standing)
+  expect next.care == care(80, 0) and next.soil == 60 and plant.care == care(10, 0)
+}
+
+// A plant on 60 litres and 10% shade, whose only fruit ended day 80 or earlier with this strain.
+fn with_strain(strain: Strain) -> Plant {
+  standing = read(`{"keep":["m9"],"pinch":true,"bury":true}`)
+  for seed in 1..100 {
+    var plant = Plant.seedling()
+    for days_done, weather in weather_of(seed)[..80] {
+      page = plant.live(days_done + 1, weather, [water(60), shade(10)], standing)
+      if page.tapes is [tape] and tape.strain == strain { return plant }
+    }
+  }
+
+  panic("some season gives that strain")
+}
+
+// The next day's care, and how many times its page says that it was eased.
+fn next_day(take plant: Plant, sheet: [Order], standing: Str) -> (Care, Int) {
+  page = plant.live(81, fair, sheet, read(standing))
+  (page.care, page.events.count(event => event is :eased))
+}
+
+const ease = `{"ease":{"strain":50,"litres":0,"percent":80}}`
+
+test "easing starts at its strain, and gives way to the sheet" {
+  var plant = with_strain(50)
+  expect next_day(plant, [], ease) == (care(0, 80), 1)
+  expect next_day(plant, [shade(20)], ease) == (care(0, 20), 1)
+  expect next_day(plant, [water(60)], ease) == (care(60, 80), 1)
+  expect next_day(plant, [water(70), shade(0)], ease) == (care(70, 0), 0)
+  expect next_day(plant, [remove("m9")], ease) == (care(60, 10), 0)
+  expect next_day(plant, [cut("m9")], ease) == (care(0, 80), 1)
+  expect next_day(with_strain(49), [], ease) == (care(60, 10), 0)
+
+  // It comes straight after the jobs, and leaves the grower's own settings alone.
+  expect plant.live(81, fair, [cut("m1s4")], read(ease)).events[1] == :eased
+  expect plant.care == care(60, 10)
+}
+
+test "easing sets limits, and is only in the diary if they changed something" {
+  plant = with_strain(50)
+  expect next_day(plant, [], `{"ease":{"strain":1,"litres":90,"percent":5}}`) == (care(60, 10), 0)
+  expect next_day(plant, [], `{"ease":{"strain":1,"litres":59,"percent":5}}`) == (care(59, 10), 1)
+  expect next_day(plant, [], `{"soil_percent":0,"ease":{"strain":1,"litres":0,"percent":10}}`)
+    == (care(0, 10), 0)
+  expect next_day(plant, [], `{"soil_percent":100,"ease":{"strain":1,"litres":70,"percent":0}}`)
+    == (care(70, 10), 1)
+}
+
+test "the soil is watered for the shade that easing gives" {
+  plant = with_strain(50)
+  expect next_day(plant, [], `{"soil_percent":55}`) == (care(70, 10), 0)
+  expect next_day(plant, [shade(80)], `{"soil_percent":55}`) == (care(50, 80), 0)
+  expect next_day(plant, [], `{"soil_percent":55,"ease":{"strain":1,"litres":100,"percent":80}}`)
+    == (care(50, 80), 1)
+}
+
+test "a fruit that has split, or was removed that morning, eases nothing" {
+  var plant = Plant.seedling(), day = 1
+  greedy = read(`{"keep":["m9","m15"],"pinch":true,"bury":true}`)
+  while not plant.live(day, fair, [water(70)], greedy).warns_of(at("m9")) { day += 1 }
+  expect next_day(plant, [], ease).1 == 1
+  expect next_day(plant, [], `{"keep":["m15"],` + ease[1..]).1 == 0
+  while bearing(plant).has("m9") {
+    day += 1
+    _ = plant.live(day, fair, [], greedy)
+  }
+
+  expect next_day(plant, [], ease).1 == 0
+}
+
+// The sheet that gives by hand what this page says that its plant got.
+fn by_hand(page: Page) -> List<Order> {
+  done = page.events.filter_map(event => match event {
+    :done(order) => order
+    :standing_order(spot, job) => Order.to_tend(spot, job)
+    else => none
+  })
+
+  done + [water(page.care.water_litres), shade(page.care.shade_percent)]
+}
+
+test "any standing orders and sheets grow the plant that the same care by hand would" (
+  standing: Standing,
+  sheets: List<List<Order>>,
+  seed: u32,
+) {
+  var ann = Plant.seedling(), bob = Plant.seedling()
+  for days_done, weather in weather_of(seed)[..70] {
+    page = ann.live(days_done + 1, weather, sheets.get(days_done - 30) else [], standing)
+    copied = bob.live(days_done + 1, weather, by_hand(page))
+    expect ann.vine == bob.vine and copied == Page { ..page, events: copied.events }
+    expect not copied.events.any(event => event is :skipped(_, _))
   }
 }
