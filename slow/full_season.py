@@ -1,14 +1,18 @@
 #!/usr/bin/env python3
-"""Plays the largest season on the built server, in about four minutes: full_season.py PROGRAM
+"""Plays the largest season on the built server, in about six minutes: full_season.py PROGRAM
 
-A thousand growers fill every plot, and leave a full sheet of orders for every day. Most of them cut
-every stem, which makes the longest diary pages. The server has 256 MB to do it in. This prints the
-time and the memory used.
+A thousand growers fill every plot, and leave all five standing orders and a full sheet of orders for
+every day. Most of them cut every stem, which makes the longest diary pages. The server has 256 MB to
+do it in. This prints the time and the memory used.
 """
 import datetime, functools, http.client, json, os, socket, subprocess, sys, tempfile, time
 
 PLOTS, MOST_ORDERS, PASSWORD = 1000, 320, "a long password"
 SPOTS = [f"m{main}" + (f"s{side}" if side else "") for main in range(1, 16) for side in range(5)]
+STANDING = {
+    "keep": ["m9"], "pinch": True, "bury": True, "soil_percent": 75,
+    "ease": {"strain": 50, "litres": 0, "percent": 80},
+}
 
 with socket.socket() as probe:
     probe.bind(("127.0.0.1", 0))
@@ -71,13 +75,14 @@ def sheet(day, cuts):
 def play():
     tokens = timed("sign-ups", lambda: [join(number) for number in range(PLOTS + 1)])
     steward = call("POST", "/login", {"name": "steward", "password": PASSWORD})["token"]
-    starts_at = datetime.datetime.now(datetime.timezone.utc) + datetime.timedelta(seconds=60)
+    starts_at = datetime.datetime.now(datetime.timezone.utc) + datetime.timedelta(seconds=180)
     new = {"name": "Winter", "day_seconds": 1, "starts_at": starts_at.isoformat()}
     opened = call("POST", "/seasons", new, steward, 201)
     season = f"/seasons/{opened['id']}"
 
     for token in tokens[:PLOTS]:
         call("POST", f"{season}/plant", {"name": "Goliath"}, token, 201)
+        call("PUT", f"{season}/plant/standing", STANDING, token)
     refusal = call("POST", f"{season}/plant", {"name": "Late"}, tokens[PLOTS], 409)
     assert refusal["error"] == "season_full"
     for day in range(1, 121):
@@ -89,10 +94,13 @@ def play():
         assert time.monotonic() < deadline, f"the season is stuck on day {now['today']}"
         time.sleep(1)
     print("show planned for", opened["show_at"], "and held at", now["show_at"])
+    planned, held = (datetime.datetime.fromisoformat(it["show_at"]) for it in (opened, now))
+    assert held - planned < datetime.timedelta(seconds=2), "the season didn't keep to time"
 
     timed("tapes", lambda: call("GET", f"{season}/tapes"))
     diary = timed("longest diary", lambda: call("GET", f"{season}/plant/diary", token=tokens[1]))
     assert len(diary["pages"]) == 120 and len(diary["pages"][-1]["pieces"]) == 76
+    assert any(event["kind"] == "standing_order" for page in diary["pages"] for event in page["events"])
     results = timed("results", lambda: call("GET", f"{season}/results"))
     weights = [placing["grams"] for placing in results["placings"]]
     assert len(weights) == PLOTS and weights == sorted(weights, reverse=True)
