@@ -62,6 +62,30 @@ alone, a plant gives about 100 kg. With one fruit, a buried main vine and an eye
 can pass 1,000 kg, which tapes at about 420 cm. The tape is only a guide: each seed secretly goes up
 to 5% heavy or light.
 
+## If you can't come every day
+
+Say once how your plant is to be looked after. Leave this set as you sow, and you can stay away until
+the show. In 20,000 simulated seasons it never lost the fruit, which taped at 395 to 428 cm.
+
+    curl -X PUT $plant/standing --oauth2-bearer $ann --json \
+      '{"keep":["m9"],"pinch":true,"bury":true,"soil_percent":75,
+        "ease":{"strain":50,"litres":0,"percent":80}}'
+
+Each morning your sheet for the day is carried out first, and then these, in this order. All five are
+optional.
+
+| Standing order | What it does |
+|-|-|
+| `keep` | Lists one or more different joints where flowers come. On each piece of the vine with a flower or an unsplit fruit at one of them, it removes the other flowers and unsplit fruit, however large. |
+| `pinch` | Pinches each tip at the edge of the plot. |
+| `bury` | Buries each joint of the main vine that can be buried. |
+| `ease` | While any unsplit fruit has at least this `strain` (1 to 99), gives at most these `litres` (0 to 100) and at least this `percent` of shade (0 to 80). It needs all three. |
+| `soil_percent` | In place of your daily watering, gives the fewest litres that leave the soil this wet (0 to 100), or 100 if no amount would. The limit from `ease` still holds. |
+
+A `water` or `shade` order on a sheet decides that for its day. Your own two settings stay as the
+plant's `care`, and a diary page's `care` is what it really got. The diary has a `standing_order` event
+for each job, and `eased` if easing changed the day's water or shade.
+
 ## Routes
 
 | Route | Who | What |
@@ -82,7 +106,8 @@ to 5% heavy or light.
 | `GET /seasons/:id/plant/diary?from=1` | its grower | A page a day: weather, sugar accounts, tapes, strain and events |
 | `GET /healthz` | anyone | Whether the server is ready |
 
-A refusal looks like `{"error":"day_over","message":"That day has already ended."}`.
+A refusal looks like `{"error":"day_over","message":"That day has already ended."}`. One for a bad
+value also has its `field`, such as `keep[0]`.
 
 ## What's proved, and what isn't
 

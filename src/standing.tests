@@ -247,3 +247,13 @@ test "any standing orders and sheets grow the plant that the same care by hand w
     expect not copied.events.any(event => event is :skipped(_, _))
   }
 }
+
+test "README.md's set brings a giant to the show, with no visit all season" (seed: u32) {
+  var plant = Plant.seedling()
+  standing = read(example)
+  for days_done, weather in weather_of(seed) {
+    _ = plant.live(days_done + 1, weather, [], standing)
+  }
+
+  expect plant.tapes() is [tape] and tape.at == at("m9") and tape.tape_cm > 380
+}
