@@ -10,9 +10,9 @@ time, and your diary says how it went. On show day the heaviest unsplit fruit wi
     STEWARD_NAME=steward STEWARD_PASSWORD='choose a password' tmp/main
 
 It listens on `HOST` and `PORT` (127.0.0.1:8080), and keeps its data in `DATA` (data/). Back that up
-before you upgrade from a build that kept its diaries in memory, since it can't go back. The steward
-opens a season. A day lasts a real day unless `day_seconds` says otherwise, so this one takes ten
-minutes:
+before you upgrade, since an older build refuses data with standing orders, or with diaries on disk.
+The steward opens a season. A day lasts a real day unless `day_seconds` says otherwise, so this one
+takes ten minutes:
 
     url=127.0.0.1:8080
     field() { python3 -c "import json, sys; print(json.load(sys.stdin)['$1'])"; }
