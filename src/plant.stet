@@ -9,7 +9,7 @@ import ./order { Order }
 import ./piece { Piece }
 import ./season { Day, DayCount }
 import ./spot { Spot, crown }
-import ./standing { Standing }
+import ./standing { Standing, does_no_job_on }
 import ./vine { PlacedFruit, Vine, every_piece_fits_the_plot }
 import ./weather { Percent, Weather }
 
@@ -50,30 +50,43 @@ pub fn Plant.live(
   claim obeys(orders, result.events, old @vine, @vine)
 
   // Neither water nor anything else crosses a cut. A piece that no order touches has the day that
-  // it would have had alone, and the soil that they share doesn't depend on the vine.
+  // it would have had alone, and the soil that they share depends only on the weather and the day's
+  // care.
   claim @soil == climate.of(weather, result.care, old @soil).soil
   claim every piece in (old @vine).pieces {
     felt = climate.of(weather, result.care, old @soil)
-    if orders.all(order => leaves_alone(order, piece)) {
+    if orders.all(order => leaves_alone(order, piece))
+        and result.events.all(event => does_no_job_on(event, piece)) {
       piece.can_live(day)
         and is_among(piece.grown_alone(felt, day), piece.water(felt), @vine, result.pieces)
     }
   }
 
   var events = @carry_out_all(orders)
-  events.append(standing.tend(edit @vine))
+  jobs = standing.tend(edit @vine)
+  events.extend(jobs)
   care = standing.care(standing.ease_for(@vine), @care, orders, weather, @soil)
   if care != standing.care(ease: none, @care, orders, weather, @soil) { events.push(:eased) }
+  prove every piece in (old @vine).pieces {
+    if orders.all(order => leaves_alone(order, piece))
+        and jobs.all(job => does_no_job_on(job, piece)) {
+      @vine.pieces.has(piece)
+    }
+  }
+
   today = climate.of(weather, care, @soil)
   @soil = today.soil
   pieces = grow(edit @vine, today, day)
 
   if @soil > waterlogged_above { events.push(:waterlogged) }
   for piece in pieces {
+    invariant every job in jobs { events.has(job) }
+
     if piece.water_percent < wilting_below { events.push(:wilting(piece.top)) }
   }
 
   events.append(@vine.fruit().filter_map(placed => fruit_news(placed, day)))
+  prove every job in jobs { events.has(job) }
   Page { weather, care, soil: @soil, pieces, tapes: @tapes(), events }
 }
 

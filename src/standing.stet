@@ -4,6 +4,8 @@ import ./climate { Care, Litres, Shade }
 import ./diary { Event }
 import ./joint { Tending }
 import ./order { Order }
+import ./piece { Piece }
+import ./season { DayCount }
 import ./spot { Spot, plot }
 import ./vine { Vine }
 import ./weather { Percent, Weather }
@@ -31,6 +33,18 @@ pub data Standing is Json {
 // Does the morning's jobs, and returns an event for each. A joint can be buried on the morning that
 // its fruit is removed.
 pub fn Standing.tend(self, edit vine: Vine) -> List<Event> {
+  claim never panics
+  claim vine.stored() == (old vine).stored() and vine.built() == (old vine).built()
+  claim vine.is_no_worse_than(old vine) and vine.cuts == (old vine).cuts
+  claim every event in result { event is :standing_order(_, _) }
+  claim every days: DayCount {
+    if (old vine).is_in_bounds(days) { vine.is_in_bounds(days) }
+  }
+
+  claim every piece in (old vine).pieces {
+    if result.all(event => does_no_job_on(event, piece)) { vine.pieces.has(piece) }
+  }
+
   var events = List<Event>()
   for job in [Tending.remove, :pinch, :bury] {
     for spot in plot {
@@ -41,6 +55,10 @@ pub fn Standing.tend(self, edit vine: Vine) -> List<Event> {
   }
 
   events
+}
+
+pub spec fn does_no_job_on(event: Event, piece: Piece) -> Bool {
+  event is not :standing_order(spot, _) or not piece.has_joint_at(spot)
 }
 
 // Whether this job is wanted here, if it can be done.

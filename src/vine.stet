@@ -122,6 +122,7 @@ pub fn Vine.tend(edit self, spot: Spot, job: Tending) -> Hitch? {
   }
 
   claim every piece in old @pieces { piece.has_joint_at(spot) or @pieces.has(piece) }
+  claim result is none or self == old self
 
   (i, j) = @find(spot) else return :no_such_joint
   @pieces[i].joints[j].tend(job)
