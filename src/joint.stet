@@ -216,6 +216,7 @@ pub fn Joint.tend(edit self, job: Tending) -> Hitch? {
   claim if @is_strained_or_split() { (old self).is_strained_or_split() }
   claim if @has_tip { old @has_tip }
   claim result is none or self == old self
+  claim job is :remove or @fruit == old @fruit
   claim every days: DayCount {
     if (old self).is_in_bounds(days) { @is_in_bounds(days) }
   }

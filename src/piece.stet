@@ -35,6 +35,8 @@ pub spec fn Piece.has_joint_at(self, spot: Spot) -> Bool {
   @joints.any(joint => joint.spot == spot)
 }
 
+pub spec fn Piece.is_bearing(self) -> Bool { @joints.any(joint => joint.is_bearing()) }
+
 pub fn Piece.is_bearing_at(self, spot: Spot) -> Bool {
   @joints.any(joint => joint.spot == spot and joint.is_bearing())
 }

@@ -7,7 +7,7 @@ import ./order { Order }
 import ./piece { Piece }
 import ./season { DayCount }
 import ./spot { Spot, plot }
-import ./vine { Vine }
+import ./vine { Vine, a_joint_is_on_one_piece }
 import ./weather { Percent, Weather }
 
 pub type FloweringSpot = Spot where it.flowers(), "must be a joint where flowers come"
@@ -33,6 +33,7 @@ pub data Standing is Json {
 // Does the morning's jobs, and returns an event for each. A joint can be buried on the morning that
 // its fruit is removed.
 pub fn Standing.tend(self, edit vine: Vine) -> List<Event> {
+  claim @spares_fruit(old vine, vine)
   claim never panics
   claim vine.stored() == (old vine).stored() and vine.built() == (old vine).built()
   claim vine.is_no_worse_than(old vine) and vine.cuts == (old vine).cuts
@@ -48,13 +49,48 @@ pub fn Standing.tend(self, edit vine: Vine) -> List<Event> {
   var events = List<Event>()
   for job in [Tending.remove, :pinch, :bury] {
     for spot in plot {
-      if @calls_for(job, spot, vine) and vine.tend(spot, job) is none {
-        events.push(:standing_order(spot, job))
-      }
+      if not @calls_for(job, spot, vine) { continue }
+      spec before = vine
+      if vine.tend(spot, job) is none { events.push(:standing_order(spot, job)) }
+      proof a_job_spares_fruit(self, job, spot, old vine, before, vine)
     }
   }
 
   events
+}
+
+// Whether each fruit and flower that's kept is as it was, which without `keep` is all of them, and
+// each piece that had an unsplit one still has.
+pub spec fn Standing.spares_fruit(self, before: Vine, after: Vine) -> Bool {
+  opaque
+  after.pieces.size == before.pieces.size and every i, was in before.pieces {
+    now = after.pieces[i]
+    (now.is_bearing() or not was.is_bearing())
+      and now.joints.size == was.joints.size
+      and every j, joint in was.joints {
+        now.joints[j].spot == joint.spot
+          and (now.joints[j].fruit == joint.fruit
+            or (@keep is some(kept) and every at in kept { at != joint.spot }))
+      }
+  }
+}
+
+proof fn a_job_spares_fruit(
+  standing: Standing,
+  job: Tending,
+  spot: Spot,
+  start: Vine,
+  before: Vine,
+  after: Vine,
+) {
+  require standing.spares_fruit(start, before) and standing.calls_for(job, spot, before)
+  require after.has_same_fruit(before, except: if job is :remove { spot } else { none })
+  claim standing.spares_fruit(start, after)
+
+  a_joint_is_on_one_piece(before, spot)
+  prove every i, was in before.pieces {
+    if was.is_bearing() { after.pieces[i].is_bearing() }
+  }
 }
 
 pub spec fn does_no_job_on(event: Event, piece: Piece) -> Bool {

@@ -58,6 +58,17 @@ pub spec fn Vine.is_no_worse_than(self, before: Vine) -> Bool {
   }
 }
 
+// Whether each piece has the fruit and flowers that it had, but for any at that one joint.
+pub spec fn Vine.has_same_fruit(self, before: Vine, except: Spot?) -> Bool {
+  @pieces.size == before.pieces.size and every i, was in before.pieces {
+    now = @pieces[i]
+    now.joints.size == was.joints.size and every j, joint in was.joints {
+      now.joints[j].spot == joint.spot
+        and (now.joints[j].fruit == joint.fruit or except == joint.spot)
+    }
+  }
+}
+
 // Lives one day, and returns each piece's accounts. They balance piece by piece, so no sugar has
 // crossed a cut.
 pub fn Vine.grow(edit self, climate: Climate, day: Day) -> List<Ledger> {
@@ -123,6 +134,7 @@ pub fn Vine.tend(edit self, spot: Spot, job: Tending) -> Hitch? {
 
   claim every piece in old @pieces { piece.has_joint_at(spot) or @pieces.has(piece) }
   claim result is none or self == old self
+  claim @has_same_fruit(old self, except: if job is :remove { spot } else { none })
 
   (i, j) = @find(spot) else return :no_such_joint
   @pieces[i].joints[j].tend(job)
@@ -173,6 +185,22 @@ proof fn no_tip_grows_toward_a_joint(vine: Vine, spot: Spot) {
   claim every piece in vine.pieces { not piece.grows_toward(spot) }
 
   is_in_plot(spot)
+}
+
+pub proof fn a_joint_is_on_one_piece(vine: Vine, spot: Spot) {
+  claim every i, one in vine.pieces, j, other in vine.pieces {
+    if one.has_joint_at(spot) and other.has_joint_at(spot) { i == j }
+  }
+
+  is_in_plot(spot)
+  prove every j in 0..vine.pieces.size, i in 0..j {
+    not (vine.pieces[i].has_joint_at(spot) and vine.pieces[j].has_joint_at(spot))
+  } by {
+    prove takers(vine.pieces[..j], spot) + takers(vine.pieces[j..], spot)
+      == takers(vine.pieces, spot)
+    prove takers(vine.pieces[..j], spot) >= vine.pieces[i].takers(spot)
+    prove takers(vine.pieces[j..], spot) >= vine.pieces[j].takers(spot)
+  }
 }
 
 pub proof fn every_piece_fits_the_plot(vine: Vine) {
