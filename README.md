@@ -115,7 +115,7 @@ The numbers are those of the rules in NOTES.md. No proof covers signing in, a ha
 right caller, or writing a reply as JSON, which are tested. The proofs take the store's word for what
 its tables do.
 
-**Proved,** for any plant, orders and weather:
+**Proved,** for any plant, orders, standing orders and weather:
 1. *Sugar.* Each day, the sugar that a plant spends plus what it has left is exactly what it made plus
    what it had stored. No store goes below zero, and all the sugar in new roots, joints and fruit was
    paid. That holds of the plant and the page that are saved. The sharing out allots all the sugar
@@ -123,8 +123,9 @@ its tables do.
    grows at all, is only tested.
 2. *Cuts.* An order to cut a stem that has grown does cut it, and no cut heals. No piece of a vine has
    joints on both sides of a cut, no tip grows into one, and the sugar accounts balance in each piece
-   by itself. A piece that none of the day's orders touches gets the water, and has the day, that it
-   would have had alone. One with no roots makes no sugar, and fares the same in wet soil as in dry.
+   by itself. A piece that no order or standing job touches gets the water, and has the day, that it
+   would have had alone with that day's watering and shade. One with no roots makes no sugar, and fares
+   the same in wet soil as in dry.
 3. *Warnings.* A fruit splits only if the last page of the saved diary warned of it, at its joint.
    The next day is set to end at least half a day's length after that page, and is never brought
    forward. The daily job ends no day until it has been running for that long, or for an hour. A
@@ -156,9 +157,18 @@ its tables do.
    - Orders are accepted for any day that hasn't ended, are saved and listed as they were sent, and
      each is answered in turn on that day's page. What each does, but for a cut, is only tested.
    - Nothing is proved about time, memory or disk space. While the disk is full, no day can end.
-7. *Privacy.* No route or job lets anyone but its grower sow a plant or give it orders, takes an order
-   for a day that has ended, or rewrites a diary. The diary and the orders that a grower is sent are
-   their own.
+7. *Privacy.* No route or job lets anyone but its grower sow a plant, give it orders or change its
+   standing orders, takes an order for a day that has ended, or rewrites a diary. The diary, the orders
+   and the standing orders that a grower is sent are their own.
+8. *Kept fruit.* Standing orders leave each fruit and flower at a kept joint as it was, and all of them
+   if there's no `keep`. Each piece that had a flower or an unsplit fruit after the sheet still has one
+   after them.
+9. *By hand.* A day with standing orders gives the vine, the soil and the page, but for its events, that
+   the same sheet would with that page's jobs, water and shade added to it (src/by_hand.stet). Each saved
+   day is worked out with the plant's own saved standing orders, which are taken until the show. They
+   never change the grower's own settings, or overrule a sheet's water or shade.
+   - Which jobs they choose, in what order, and what water and shade they give are only tested. The
+     search for the fewest litres is proved by itself.
 
 **Checked at every change to the stored data,** which is refused if one fails:
 - A season goes a day at a time, and never early. This one isn't proved.
@@ -168,8 +178,9 @@ its tables do.
 - That sugar favours the near and the hungry, how sugar turns into size, and that good care wins.
 - That a split has two days of warnings in the diary, and that heeding the first saves the fruit. It's
   proved that a fruit with no warning can't split on either of its next two days of growth.
-- That growers can't see each other's plants, or tell what orders they have left.
-- That no day or accepted order is lost in a crash, a power cut or a race with the day's end.
-- The largest season, with 1,000 growers and 320 orders from each every day, at a day a second, by
-  `slow/full_season.py tmp/main`. It keeps to time in 256 MB. Orders and diaries are on disk, and
-  take about 300 MB there. A finished season's plants stay in memory.
+- That the standing orders shown above bring a fruit to the show, and that a grower's go with their account.
+- That growers can't see each other's plants, or tell what orders or standing orders they have left.
+- That no day, accepted order or standing order is lost in a crash, a power cut or a race with the day's end.
+- The largest season, with 1,000 growers, who each have standing orders and 320 orders every day, at a
+  day a second, by `slow/full_season.py tmp/main`. It keeps to time in 256 MB. Orders and diaries are on
+  disk, and take about 300 MB there. A finished season's plants and standing orders stay in memory.

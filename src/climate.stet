@@ -28,6 +28,12 @@ pub fn litres_to_reach(
   shade: Shade,
   old_soil: Percent,
 ) -> Litres {
+  claim result == 100
+    or of(weather, Care { water_litres: result, shade_percent: shade }, old_soil).soil >= wanted
+  claim every fewer in 0..result {
+    of(weather, Care { water_litres: fewer, shade_percent: shade }, old_soil).soil < wanted
+  }
+
   for litres in 0..100 {
     care = Care { water_litres: litres, shade_percent: shade }
     if of(weather, care, old_soil).soil >= wanted { return litres }

@@ -3,9 +3,12 @@ import server/http
 import server/jobs
 import server/saved_state { Tx }
 import server/store
-import ./plant { balances, obeys, splits_only_from_strain, warns_of_all_strain }
+import ./diary { Page }
+import ./order { Order }
+import ./plant { Plant, balances, obeys, splits_only_from_strain, warns_of_all_strain }
 import ./season { Day }
 import ./show { Exhibit }
+import ./standing { Standing }
 import ./state { database, DayKey, EntryKey, State }
 import ./weather { Weather }
 
@@ -130,7 +133,8 @@ pub fn growing_never_panics(edit state: State, season_id: Str, day: Day, weather
   grow_plants(edit state, season_id, day, weather)
 }
 
-// Whether this plant has lived the day, carried out its orders and been given its page.
+// Whether this plant has lived the day, carried out its orders and its standing orders, and been
+// given its page.
 spec fn has_lived(before: State, after: State, key: EntryKey, day: Day, weather: Weather) -> Bool {
   page_key: DayKey = (key.0, key.1, day)
   before.entries.row(key) is some(was)
@@ -141,9 +145,30 @@ spec fn has_lived(before: State, after: State, key: EntryKey, day: Day, weather:
     and page.weather == weather
     and obeys(before.orders_for(page_key), page.events, was.plant.vine, now.plant.vine)
     and balances(page, was.plant.vine, now.plant.vine)
+    and comes_of(
+      now.plant,
+      page,
+      was.plant,
+      day,
+      before.orders_for(page_key),
+      before.standing_for(key),
+    )
     and now.plant.vine.is_in_bounds(day)
     and warns_of_all_strain(page, now.plant.vine)
     and splits_only_from_strain(was.plant.vine, now.plant.vine)
+}
+
+// Whether this is just the plant and the page that a day with these orders makes of `was`.
+spec fn comes_of(
+  now: Plant,
+  page: Page,
+  was: Plant,
+  day: Day,
+  orders: [Order],
+  standing: Standing,
+) -> Bool {
+  opaque
+  was.vine.is_in_bounds(day - 1) and was.lived(day, page.weather, orders, standing) == (now, page)
 }
 
 // Whether this plant, if there is one, is placed with its own fruit, weighed by its own heft.

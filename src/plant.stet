@@ -1,5 +1,6 @@
 // A plant in its plot, and one day of its life.
 import server/store
+import ./by_hand { jobs_in, settings, tended }
 import ./climate { Care, Climate, waterlogged_above }
 import ./diary { Event, Page, PieceDay, Tape }
 import ./fruit { setting_age }
@@ -49,6 +50,24 @@ pub fn Plant.live(
   claim result.weather == weather
   claim obeys(orders, result.events, old @vine, @vine)
 
+  // Standing orders change the day only by the jobs, water and shade that its page tells of.
+  spec after_sheet = tended(old @vine, orders)
+  spec after_jobs = tended(after_sheet, jobs_in(result.events))
+  claim standing.spares_fruit(after_sheet, after_jobs)
+  claim grows_into(after_jobs, climate.of(weather, result.care, old @soil), day, @vine, result)
+  claim result.soil == @soil and result.tapes == @tapes()
+  claim if standing == Standing {} { result.care == @care and jobs_in(result.events).is_empty() }
+
+  // Only the sheet changes the grower's own settings, and what it sets is what the plant gets.
+  claim @care == settings(old @care, orders)
+  claim if orders.any(order => order is :water(_)) {
+    result.care.water_litres == @care.water_litres
+  }
+
+  claim if orders.any(order => order is :shade(_)) {
+    result.care.shade_percent == @care.shade_percent
+  }
+
   // Neither water nor anything else crosses a cut. A piece that no order touches has the day that
   // it would have had alone, and the soil that they share depends only on the weather and the day's
   // care.
@@ -81,6 +100,7 @@ pub fn Plant.live(
   if @soil > waterlogged_above { events.push(:waterlogged) }
   for piece in pieces {
     invariant every job in jobs { events.has(job) }
+    invariant jobs_in(events) == jobs_in(jobs)
 
     if piece.water_percent < wilting_below { events.push(:wilting(piece.top)) }
   }
@@ -88,6 +108,35 @@ pub fn Plant.live(
   events.append(@vine.fruit().filter_map(placed => fruit_news(placed, day)))
   prove every job in jobs { events.has(job) }
   Page { weather, care, soil: @soil, pieces, tapes: @tapes(), events }
+}
+
+// The plant a day later, and that day's page. This is for claims, which can't make edits.
+pub fn Plant.lived(
+  self,
+  day: Day,
+  weather: Weather,
+  orders: [Order],
+  standing: Standing,
+) -> (Plant, Page) {
+  proved require @vine.is_in_bounds(day - 1)
+
+  var plant = copy self
+  page = plant.live(day, weather, orders, standing)
+  (plant, page)
+}
+
+// The same, for just the vine's growth. It's optional so that a proof needn't show that it returns.
+fn grown(vine: Vine, today: Climate, day: Day) -> (Vine, List<PieceDay>)? {
+  proved require vine.is_in_bounds(day - 1)
+
+  var after = copy vine
+  pieces = grow(edit after, today, day)
+  (after, pieces)
+}
+
+spec fn grows_into(vine: Vine, today: Climate, day: Day, after: Vine, page: Page) -> Bool {
+  opaque
+  vine.is_in_bounds(day - 1) and grown(vine, today, day) == some((after, page.pieces))
 }
 
 // Whether all that the page says was spent had been made or stored, and all that grew was paid for.
@@ -149,6 +198,8 @@ spec fn is_among(lived: (Piece, Ledger), water: Percent, vine: Vine, days: [Piec
 fn Plant.carry_out_all(edit self, orders: [Order]) -> List<Event> {
   claim never panics
   claim obeys(orders, result, old @vine, @vine)
+  claim @vine == tended(old @vine, orders) and @care == settings(old @care, orders)
+  claim jobs_in(result).is_empty()
   claim @vine.stored() == (old @vine).stored() and @vine.built() == (old @vine).built()
   claim @vine.is_no_worse_than(old @vine) and @soil == old @soil
   claim every days: DayCount {
@@ -161,6 +212,8 @@ fn Plant.carry_out_all(edit self, orders: [Order]) -> List<Event> {
 
   var events = List<Event>()
   for done, order in orders {
+    invariant @vine == tended(old @vine, orders[..done])
+      and @care == settings(old @care, orders[..done])
     invariant events.size == done and obeys(orders[..done], events, old @vine, @vine)
     invariant every spot: Spot {
       if (old @vine).has_joint_at(spot) { @vine.has_joint_at(spot) }

@@ -1,5 +1,6 @@
 // Standing orders, by which a grower says once how their plant is to be looked after.
 import json { Json }
+import ./by_hand { jobs_in, tended }
 import ./climate { Care, Litres, Shade }
 import ./diary { Event }
 import ./joint { Tending }
@@ -34,6 +35,8 @@ pub data Standing is Json {
 // its fruit is removed.
 pub fn Standing.tend(self, edit vine: Vine) -> List<Event> {
   claim @spares_fruit(old vine, vine)
+  claim vine == tended(old vine, jobs_in(result))
+  claim if self == Standing {} { result.is_empty() }
   claim never panics
   claim vine.stored() == (old vine).stored() and vine.built() == (old vine).built()
   claim vine.is_no_worse_than(old vine) and vine.cuts == (old vine).cuts
@@ -48,7 +51,11 @@ pub fn Standing.tend(self, edit vine: Vine) -> List<Event> {
 
   var events = List<Event>()
   for job in [Tending.remove, :pinch, :bury] {
+    invariant vine == tended(old vine, jobs_in(events))
+
     for spot in plot {
+      invariant vine == tended(old vine, jobs_in(events))
+
       if not @calls_for(job, spot, vine) { continue }
       spec before = vine
       if vine.tend(spot, job) is none { events.push(:standing_order(spot, job)) }
