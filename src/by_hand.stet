@@ -48,10 +48,7 @@ pub spec fn jobs_in(events: [Event]) -> [Order] {
 proof fn tended_in_turn(vine: Vine, first: [Order], then: [Order]) {
   claim tended(vine, first + then) == tended(tended(vine, first), then)
 
-  if then.size > 0 {
-    tended_in_turn(vine, first, then[..then.size - 1])
-    prove (first + then)[..first.size + then.size - 1] == first + then[..then.size - 1]
-  }
+  if then.size > 0 { tended_in_turn(vine, first, then[..then.size - 1]) }
 }
 
 // One plant's day.
@@ -79,12 +76,9 @@ pub proof fn grows_the_same(
   claim ann.after.vine == bob.after.vine and ann.after.soil == bob.after.soil
   claim ann.page == Page { ..bob.page, events: ann.page.events }
 
-  spec (vine, size, jobs) = (ann.before.vine, bob.sheet.size, jobs_in(ann.page.events))
-  prove bob.sheet[..size - 1][..size - 2] == ann.sheet + jobs
-  prove tended(vine, bob.sheet) == tended(vine, bob.sheet[..size - 1])
+  // Bob's sheet leaves his vine as Ann's jobs left hers, and sets the care that hers got.
+  spec (vine, jobs) = (ann.before.vine, jobs_in(ann.page.events))
   prove tended(vine, bob.sheet) == tended(vine, ann.sheet + jobs)
   tended_in_turn(vine, ann.sheet, jobs)
-  prove settings(bob.before.care, bob.sheet) == ann.page.care by {
-    unfold settings(bob.before.care, bob.sheet) 2
-  }
+  prove settings(bob.before.care, bob.sheet) == ann.page.care
 }

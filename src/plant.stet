@@ -86,12 +86,6 @@ pub fn Plant.live(
   events.extend(jobs)
   care = standing.care(standing.ease_for(@vine), @care, orders, weather, @soil)
   if care != standing.care(ease: none, @care, orders, weather, @soil) { events.push(:eased) }
-  prove every piece in (old @vine).pieces {
-    if orders.all(order => leaves_alone(order, piece))
-        and jobs.all(job => does_no_job_on(job, piece)) {
-      @vine.pieces.has(piece)
-    }
-  }
 
   today = climate.of(weather, care, @soil)
   @soil = today.soil
@@ -99,14 +93,12 @@ pub fn Plant.live(
 
   if @soil > waterlogged_above { events.push(:waterlogged) }
   for piece in pieces {
-    invariant every job in jobs { events.has(job) }
     invariant jobs_in(events) == jobs_in(jobs)
 
     if piece.water_percent < wilting_below { events.push(:wilting(piece.top)) }
   }
 
   events.append(@vine.fruit().filter_map(placed => fruit_news(placed, day)))
-  prove every job in jobs { events.has(job) }
   Page { weather, care, soil: @soil, pieces, tapes: @tapes(), events }
 }
 

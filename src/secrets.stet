@@ -95,6 +95,8 @@ pub fn waiting_orders(one: State, other: State, grower: Str, id: Str) -> ProofOn
   proved require differ_only_in_secrets(one, other)
   claim result
 
+  // The list is made from these two tables alone.
+  prove identical(one.orders, other.orders) and identical(one.entries, other.entries)
   first = outcome(() => order_routes.waiting(one, grower, id))
   second = outcome(() => order_routes.waiting(other, grower, id))
   proof_only(identical(first, second))

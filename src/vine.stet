@@ -196,8 +196,6 @@ pub proof fn a_joint_is_on_one_piece(vine: Vine, spot: Spot) {
   prove every j in 0..vine.pieces.size, i in 0..j {
     not (vine.pieces[i].has_joint_at(spot) and vine.pieces[j].has_joint_at(spot))
   } by {
-    prove takers(vine.pieces[..j], spot) + takers(vine.pieces[j..], spot)
-      == takers(vine.pieces, spot)
     prove takers(vine.pieces[..j], spot) >= vine.pieces[i].takers(spot)
     prove takers(vine.pieces[j..], spot) >= vine.pieces[j].takers(spot)
   }
