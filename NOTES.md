@@ -1,7 +1,10 @@
 # Notes
 
 ## Open questions about the spec
-None.
+- Should a preview reach further than the forecast? Its ticket allows `days` up to 7, but a page shows
+  its day's weather, and rule 4 keeps that secret after the three-day forecast. Made-up weather would
+  break rule 10. So `days` from 4 to 7 is accepted, and gives the same pages as 3. A longer preview
+  needs a longer forecast, for everyone.
 
 ## Rules that must always hold
 1. My plant never spends more sugar than it has made or stored.
@@ -11,10 +14,13 @@ None.
    weather beyond the forecast.
 5. The show ranks unsplit fruit by exact weight, and its results change only when a grower leaves.
 6. Every plant in a season lives each day once, under the same weather, and none can hold up the rest.
-7. Nobody else can give my plant orders, read my diary, or read or change my standing orders.
+7. Nobody else can give my plant orders, read my diary or my preview, or read or change my standing
+   orders.
 8. Standing orders never remove a fruit that I'm keeping, nor the last unsplit fruit or flower on any
    piece of my vine.
 9. With standing orders, my plant grows exactly as if I had given the same jobs, water and shade by hand.
+10. If I change nothing, each page that I previewed is exactly the page that my diary gets.
+11. Asking for a preview changes nothing.
 
 ## Other rules
 - A day's orders are carried out in the order given, before that day's growth. They can be changed
@@ -31,6 +37,8 @@ None.
   if the day's water or shade would have been different without it.
 - Standing orders come back as they were sent, but a null counts as left out. They can be read after the
   show, but not changed.
+- A preview starts with today's page, and has as many as `days` asks for (1 to 7, or 1 if left out), but
+  none after the forecast or day 120. After the show it's refused.
 - Only a steward, whom the operator names, opens a season.
 - A season starts now or within 366 days, and its day lasts from a second to a week. It can't be
   changed or called off.
