@@ -591,6 +591,146 @@ test "a server that keeps going down doesn't split a fruit on warnings that nobo
   })
 }
 
+fn preview(grower: TestClient, season: Str, days: Int) -> scenarios.Reply {
+  grower.get("{season}/plant/preview?days={days}")
+}
+
+// One whole number from each page of a diary or a preview.
+fn on_each_page(reply: scenarios.Reply, field: Str) -> List<Int> {
+  List.filled_by(reply.int_at("pages.size"), at => reply.int_at("pages.{at}.{field}"))
+}
+
+// Whether this page of the reply has such an event at that joint.
+fn tells(reply: scenarios.Reply, page: Int, kind: Str, at: Str) -> Bool {
+  reply.json_at("pages.{page}.events").contains("\"kind\":\"{kind}\",\"at\":\"{at}\"")
+}
+
+test "Ann's preview follows her orders at once, even before the season starts" with scenarios {
+  with_luck(() => {
+    season = open_with_weather(19, `{"name":"Winter","starts_at":"2027-12-01T00:00:00Z"}`)
+    ann = sow("ann", season)
+    left_alone = ann.get("{season}/plant/preview")
+    expect left_alone.status() == 200 and on_each_page(left_alone, "day") == [1]
+    expect left_alone.json_at("pages.0.weather")
+      == `{"sky":"fair","sun_percent":80,"celsius":19,"rain_mm":0}`
+    expect stand(ann, season, `{"soil_percent":60}`).status() == 200
+    with_standing = ann.get("{season}/plant/preview")
+    expect order(ann, season, 1, `{"do":"water","litres":10}`).status() == 200
+    with_sheet = ann.get("{season}/plant/preview")
+    for (reply, litres, soil) in [
+      (left_alone, 30, 50),
+      (with_standing, 80, 60),
+      (with_sheet, 10, 46),
+    ] {
+      expect on_each_page(reply, "care.water_litres") == [litres]
+      expect on_each_page(reply, "soil_percent") == [soil]
+    }
+
+    expect left_alone.json_at("pages.0.events") == "[]"
+    expect with_sheet.int_at("pages.0.events.size") == 1
+      and with_sheet.text_at("pages.0.events.0.kind") == "order_done"
+    expect ann.get("{season}/plant/diary").json_at("pages") == "[]"
+    expect ann.get("{season}/plant").int_at("care.water_litres") == 30
+    expect ann.get("{season}/plant/orders").json_at("days")
+      == `[{"day":1,"orders":[{"do":"water","litres":10}]}]`
+  })
+}
+
+test "Bob previews three days, with a sheet for the second, and his diary gets those pages"
+    with scenarios {
+  with_luck(() => {
+    season = open_season()
+    bob = sow("bob", season)
+    wait(10s)
+    wait_days(9)
+    expect order(bob, season, 11, `{"do":"shade","percent":40}`).status() == 200
+    seen = preview(bob, season, 3)
+    expect on_each_page(seen, "day") == [10, 11, 12]
+    expect on_each_page(seen, "care.shade_percent") == [0, 40, 40]
+    expect [0, 1, 2].filter(at => seen.json_at("pages.{at}").contains("order_done")) == [1]
+    wait_days(3)
+    expect bob.get("{season}/plant/diary?from=10").body == seen.body
+  })
+}
+
+test "a preview shows what `keep` would take off, in time to think again" with scenarios {
+  with_luck(() => {
+    season = open_season()
+    ann = sow("ann", season)
+    wait(10s)
+    wait_days(45)
+    for at in [`"m6"`, `"m9"`] {
+      expect ann.get("{season}/plant").json_at("tapes").contains(at)
+    }
+
+    expect stand(ann, season, `{"keep":["m9"]}`).status() == 200
+    thinned = preview(ann, season, 1)
+    expect tells(thinned, 0, "standing_order", "m6")
+    expect not thinned.json_at("pages.0.tapes").contains(`"m6"`)
+
+    expect stand(ann, season, `{}`).status() == 200
+    spared = preview(ann, season, 1)
+    expect spared.json_at("pages.0.tapes").contains(`"m6"`)
+    wait_days(1)
+    expect ann.get("{season}/plant/diary?from=46").body == spared.body
+  })
+}
+
+test "a split in a preview hasn't happened yet" with scenarios {
+  set_time_limit(120s)
+  with_luck(() => {
+    season = open_season()
+    ann = sow("ann", season)
+    force_fruit(ann, season, ["m9"], [20, 30, 40, 50])
+    wait(10s)
+    wait_days(60)
+    seen = preview(ann, season, 2)
+    expect tells(seen, 0, "strain_warning", "m9") and tells(seen, 1, "split", "m9")
+    expect ann.get("{season}/plant/diary?from=61").json_at("pages") == "[]"
+    plant = ann.get("{season}/plant")
+    expect plant.int_at("tapes.size") == 1 and plant.text_at("tapes.0.at") == "m9"
+    expect anonymous().get("{season}/tapes").int_at("growers.0.tape_cm")
+      == plant.int_at("tapes.0.tape_cm")
+  })
+}
+
+test "a preview stops where the forecast does, and at the show" with scenarios {
+  set_time_limit(120s)
+  with_server(() => {
+    season = open_season()
+    ann = sow("ann", season)
+    expect on_each_page(preview(ann, season, 2), "day") == [1, 2]
+    for days in 3..=7 {
+      expect on_each_page(preview(ann, season, days), "day") == [1, 2, 3]
+    }
+
+    wait(10s)
+    wait_days(118)
+    expect on_each_page(preview(ann, season, 7), "day") == [119, 120]
+    wait_days(1)
+    expect on_each_page(preview(ann, season, 7), "day") == [120]
+    wait_days(1)
+    too_late = preview(ann, season, 7)
+    expect too_late.status() == 409 and too_late.text_at("error") == "season_over"
+    expect preview(sign_up("bo"), season, 7).status() == 404
+  })
+}
+
+test "a preview needs a plant of one's own, and from 1 to 7 days" with scenarios {
+  with_server(() => {
+    season = open_season()
+    ann = sow("ann", season)
+    for nonsense in ["0", "8", "1.5", "x", "-1", "", "99999999999999999999"] {
+      reply = ann.get("{season}/plant/preview?days={nonsense}")
+      expect reply.status() == 400 and reply.text_at("field") == "days"
+    }
+
+    expect preview(sign_up("bo"), season, 1).status() == 404
+    expect preview(anonymous(), season, 1).status() == 401
+    expect preview(ann, "/seasons/nonesuch", 1).status() == 404
+  })
+}
+
 test "a whole season, from sowing to the show" with scenarios {
   set_time_limit(120s)
   with_server(() => {
@@ -808,6 +948,7 @@ fn all_told(people: [TestClient], season: Str) -> List<Text> {
     }
 
     replies.push(stand(person, season, example))
+    replies.push(preview(person, season, 7))
     for (method, path) in scenarios.served_routes() {
       if method == "GET" and path.strip_prefix("/seasons/:id") is some(rest) {
         replies.push(person.get("{season}{rest}"))
@@ -897,6 +1038,7 @@ test "the proofs and tests of the secrets know every route" with scenarios {
         "GET /seasons/:id/plant",
         "GET /seasons/:id/plant/sketch",
         "GET /seasons/:id/plant/diary",
+        "GET /seasons/:id/plant/preview",
         "GET /seasons/:id/plant/orders",
         "PUT /seasons/:id/plant/orders/:day",
         "GET /seasons/:id/plant/standing",

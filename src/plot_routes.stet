@@ -20,6 +20,7 @@ pub fn add_routes(edit router: http.Router<Text>) {
   router.read("GET /seasons/:id/plant", show)
   router.read("GET /seasons/:id/plant/sketch", show_sketch)
   router.read("GET /seasons/:id/plant/diary", show_diary)
+  router.read("GET /seasons/:id/plant/preview", show_preview)
 }
 
 // A whole season's day is worked out in one change, so this bounds how long that takes.
@@ -185,4 +186,28 @@ pub fn own_diary(state: State, grower: Str, id: Str, from: Day) -> DiaryView {
   DiaryView {
     pages: days_from(state.diary, grower, id, from).map(((day, page)) => page_view(day, page)),
   }
+}
+
+pub type DaysAhead = Int where 1 <= it <= 7
+data Ahead is http.Query { days: DaysAhead = 1 }
+
+fn show_preview(caller: SignedIn<Text>, request: Request, id: Str, ahead: Ahead) -> DiaryView {
+  database.read(request, state => own_preview(state, caller.id, id, ahead.days))
+}
+
+// The pages that the diary will get if the grower changes nothing, as a copy of the plant lives
+// them. They stop where the forecast does, since a page would give away its day's weather.
+pub fn own_preview(state: State, grower: Str, id: Str, days: DaysAhead) -> DiaryView {
+  var plant = copy own_entry(state, grower, id).plant
+  season = error.found(state.seasons.get(id))
+  today = today_or_refuse(season)
+  weather = season.known_weather()
+  standing = state.standing_for((grower, id))
+  var pages = List<PageView>()
+  for day in today..min(today + days, weather.size + 1) {
+    orders = state.orders.get((grower, id, day))?.orders else []
+    pages.push(page_view(day, plant.live(day, weather[day - 1], orders, standing)))
+  }
+
+  DiaryView { pages }
 }

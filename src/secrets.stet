@@ -2,7 +2,7 @@
 // order or a refusal. Nothing calls this code. Add each new route to it.
 import ./order { Orders }
 import ./order_routes
-import ./plot_routes
+import ./plot_routes { DaysAhead }
 import ./season { Day, Name }
 import ./season_routes
 import ./show_routes
@@ -87,6 +87,19 @@ pub fn diary(edit one: State, edit other: State, grower: Str, id: Str, from: Day
   claim result
 
   same(edit one, edit other, state => plot_routes.own_diary(state, grower, id, from))
+}
+
+pub fn preview(
+  edit one: State,
+  edit other: State,
+  grower: Str,
+  id: Str,
+  days: DaysAhead,
+) -> ProofOnly<Bool> fails nothing {
+  proved require differ_only_in_secrets(one, other)
+  claim result
+
+  same(edit one, edit other, state => plot_routes.own_preview(state, grower, id, days))
 }
 
 // This makes its two calls itself, since the proof isn't found through `same`.
