@@ -731,6 +731,86 @@ test "a preview needs a plant of one's own, and from 1 to 7 days" with scenarios
   })
 }
 
+test "all season, each page is what it was in the three previews before it" with scenarios {
+  set_time_limit(120s)
+  with_luck(() => {
+    // Ann leaves it all to standing orders, and Bo's sheets split one fruit and cut off another.
+    season = open_season()
+    (ann, bo) = (sow("ann", season), sow("bo", season))
+    expect stand(ann, season, example).status() == 200
+    force_fruit(bo, season, ["m9", "m15"], [20, 30, 40, 50])
+    expect order(bo, season, 63, job_at("cut", "m15")).status() == 200
+    var seen = List<(TestClient, scenarios.Reply)>()
+    wait(10s)
+    for _ in 1..=120 {
+      for grower in [ann, bo] { seen.push((grower, preview(grower, season, 7))) }
+      wait_days(1)
+    }
+
+    for (grower, reply) in seen { expect_to_have_come_true(reply, grower, season) }
+    expect seen.sum(((_, reply)) => reply.int_at("pages.size")) == 2 * (118 * 3 + 2 + 1)
+    for kind in ["eased", "standing_order", "order_skipped", "split"] {
+      expect seen.any(((_, reply)) => reply.contains("\"kind\":\"{kind}\""))
+    }
+  })
+}
+
+fn expect_to_have_come_true(seen: scenarios.Reply, grower: TestClient, season: Str) {
+  pages = seen.json_at("pages").trim_suffix("]")
+  diary = grower.get("{season}/plant/diary?from={seen.int_at("pages.0.day")}")
+  expect diary.body.starts_with("\{\"pages\":{pages}")
+}
+
+test "previews that race the day's end, and others' orders, all come true" with scenarios {
+  with_server(() => {
+    season = open_season()
+    (ann, bo) = (sow("ann", season), sow("bo", season))
+    expect order(ann, season, 1, water_60).status() == 200
+    expect order(ann, season, 2, `{"do":"shade","percent":40}`).status() == 200
+    ends = time.parse(anonymous().get(season).text_at("day_ends_at")) else panic("that's a time")
+    wait(ends - Clock.now() - 2ms)
+    seen = simulate(only: [], () => tasks.map_index(3, i => {
+      _ = tasks.sleep(2ms * i)
+      if i == 1 {
+        expect stand(bo, season, `{"soil_percent":100}`).status() == 200
+      }
+
+      preview(ann, season, 3)
+    }))
+
+    wait(10s)
+    wait_days(3)
+    for reply in seen {
+      expect on_each_page(reply, "day") is [1, 2, 3] | [2, 3, 4]
+      expect_to_have_come_true(reply, ann, season)
+    }
+  })
+}
+
+test "a preview needs no room on the disk, changes nothing, and outlasts a restart" with scenarios {
+  with_server(() => {
+    season = open_season()
+    wait(10s)
+    wait_days(5)
+    ann = sow("ann", season)
+    expect stand(ann, season, example).status() == 200
+    expect order(ann, season, 7, water_60).status() == 200
+    paths = ["", "/tapes", "/plant", "/plant/orders", "/plant/standing", "/plant/diary"]
+    before = paths.map(path => ann.get("{season}{path}").body)
+    scenarios.set_disk_fault(:full, optional: true)  // No write should run into this.
+    seen = preview(ann, season, 3)
+    for _ in 0..5 { expect preview(ann, season, 3).body == seen.body }
+    expect paths.map(path => ann.get("{season}{path}").body) == before
+    scenarios.set_disk_fault(:ok)
+
+    kill()
+    start([])
+    wait_days(3)
+    expect on_each_page(seen, "day") == [6, 7, 8]
+    expect_to_have_come_true(seen, ann, season)
+  })
+}
+
 test "a whole season, from sowing to the show" with scenarios {
   set_time_limit(120s)
   with_server(() => {
