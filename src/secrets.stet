@@ -1,5 +1,6 @@
 // Proves that no reply gives away a seed's heft or the weather beyond the forecast, by a value, an
 // order or a refusal. Nothing calls this code. Add each new route to it.
+import ./foresight
 import ./order { Orders }
 import ./order_routes
 import ./plot_routes { DaysAhead }
@@ -98,6 +99,14 @@ pub fn preview(
 ) -> ProofOnly<Bool> fails nothing {
   proved require differ_only_in_secrets(one, other)
   claim result
+
+  prove every day: Int {
+    foresight.foreseen(one, (grower, id), day) == foresight.foreseen(other, (grower, id), day)
+  } by {
+    if one.seasons.row(id) is not none {
+      foresight.depends_on_nothing_else(one, other, (grower, id), day)
+    }
+  }
 
   same(edit one, edit other, state => plot_routes.own_preview(state, grower, id, days))
 }
