@@ -4,6 +4,7 @@ import server/jobs
 import server/saved_state { Tx }
 import server/store
 import ./diary { Page }
+import ./foresight { holds_overnight, holds_true }
 import ./order { Order }
 import ./plant { Plant, balances, obeys, splits_only_from_strain, warns_of_all_strain }
 import ./season { Day }
@@ -46,6 +47,13 @@ pub fn end_day(edit state: State, edit tx: Tx, season_id: Str) {
         and was.today() is some(ended)
         and has_lived(old state, state, key, ended, was.known_weather()[ended - 1])
     }
+  }
+
+  // Each diary gets the page that its preview showed, and the later pages stay as they were shown.
+  claim every grower: Text, ahead: Int {
+    holds_true(old state, state, (grower, season_id), ahead)
+  } by {
+    holds_overnight(old state, state, (grower, season_id), ahead)
   }
 
   // The last day ends with the show, where each plant is judged as it stands after that day.
@@ -135,7 +143,13 @@ pub fn growing_never_panics(edit state: State, season_id: Str, day: Day, weather
 
 // Whether this plant has lived the day, carried out its orders and its standing orders, and been
 // given its page.
-spec fn has_lived(before: State, after: State, key: EntryKey, day: Day, weather: Weather) -> Bool {
+pub spec fn has_lived(
+  before: State,
+  after: State,
+  key: EntryKey,
+  day: Day,
+  weather: Weather,
+) -> Bool {
   page_key: DayKey = (key.0, key.1, day)
   before.entries.row(key) is some(was)
     and after.entries.row(key) is some(now)

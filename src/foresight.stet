@@ -1,4 +1,6 @@
-// Proves that a preview comes true. Nothing calls this code.
+// Proves that a preview comes true. It sends what's `foreseen`, that `holds_true` as each day ends,
+// and between days only the grower can change it, as `State.rules` says. Nothing calls this code.
+import ./daily { has_lived }
 import ./diary { Page }
 import ./plant { Plant }
 import ./state { EntryKey, State }
@@ -21,19 +23,52 @@ pub spec fn foreseen(state: State, key: EntryKey, day: Int) -> (Plant, Page)? {
   was.lived(day, known[day - 1], state.orders_for((key.0, key.1, day)), state.standing_for(key))
 }
 
-// What's foreseen depends only on the forecast, and on this grower's plant and orders.
-pub proof fn depends_on_nothing_else(one: State, other: State, key: EntryKey, day: Int) {
-  require one.seasons.row(key.1) is some(a)
-    and other.seasons.row(key.1) is some(b)
-    and a.days_done == b.days_done
-    and a.known_weather() == b.known_weather()
-  require one.entries.row(key) == other.entries.row(key)
-  require one.standing_for(key) == other.standing_for(key)
-  require every on: Int {
-    one.orders.row((key.0, key.1, on)) == other.orders.row((key.0, key.1, on))
-  }
+// Whether the day, the forecast, and this grower's plant and orders are the same in both.
+pub spec fn has_same_outlook(one: State, other: State, key: EntryKey) -> Bool {
+  (a, b) = (one.seasons.row(key.1), other.seasons.row(key.1))
+  a?.days_done == b?.days_done
+    and a?.known_weather() == b?.known_weather()
+    and one.entries.row(key) == other.entries.row(key)
+    and has_same_orders(one, other, key, from: 1)
+}
 
+spec fn has_same_orders(one: State, other: State, key: EntryKey, from: Int) -> Bool {
+  one.standing_for(key) == other.standing_for(key) and every day: Int {
+    if day >= from {
+      one.orders.row((key.0, key.1, day)) == other.orders.row((key.0, key.1, day))
+    }
+  }
+}
+
+pub proof fn depends_on_nothing_else(one: State, other: State, key: EntryKey, day: Int) {
+  require has_same_outlook(one, other, key)
   claim foreseen(one, key, day) == foreseen(other, key, day)
 
   if day > 1 { depends_on_nothing_else(one, other, key, day - 1) }
+}
+
+// Whether the page that was foreseen for this day, if any, is now in the diary, or is still
+// foreseen if the day is yet to end.
+pub spec fn holds_true(before: State, after: State, key: EntryKey, day: Int) -> Bool {
+  (plant, page) = foreseen(before, key, day) else return true
+  season = after.seasons.row(key.1) else return false
+  if day <= season.days_done {
+    after.diary.row((key.0, key.1, day)) == page and after.entries.row(key)?.plant == plant
+  } else {
+    foreseen(after, key, day) == (plant, page)
+  }
+}
+
+pub proof fn holds_overnight(before: State, after: State, key: EntryKey, day: Int) {
+  require before.seasons.row(key.1) is some(was)
+    and after.seasons.row(key.1) is some(now)
+    and was.today() is some(ended)
+    and now.days_done == ended
+    and now.is_same_as(was)
+    and has_same_orders(before, after, key, from: ended + 1)
+    and (before.entries.row(key) is none
+      or has_lived(before, after, key, ended, was.known_weather()[ended - 1]))
+  claim holds_true(before, after, key, day)
+
+  if day > 1 { holds_overnight(before, after, key, day - 1) }
 }

@@ -103,9 +103,7 @@ pub fn preview(
   prove every day: Int {
     foresight.foreseen(one, (grower, id), day) == foresight.foreseen(other, (grower, id), day)
   } by {
-    if one.seasons.row(id) is not none {
-      foresight.depends_on_nothing_else(one, other, (grower, id), day)
-    }
+    foresight.depends_on_nothing_else(one, other, (grower, id), day)
   }
 
   same(edit one, edit other, state => plot_routes.own_preview(state, grower, id, days))

@@ -2,6 +2,7 @@
 import server/saved_state { Tx }
 import server/store
 import ./diary { Page }
+import ./foresight { has_same_outlook }
 import ./order { Order, Orders }
 import ./plant { Plant, warns_of_all_strain }
 import ./scales { Heft }
@@ -139,6 +140,13 @@ pub State is saved_state.Stored {
     state_rules.check_show(before, after, edit tx)
     if not tx.skips_proof {
       proved require if before.is_valid() { after.is_valid() }
+
+      // Until the day ends, only its grower can change a plant's preview.
+      proved require every key: EntryKey {
+        key.0 == tx.user_id
+          or after.seasons.row(key.1)?.days_done != before.seasons.row(key.1)?.days_done
+          or has_same_outlook(before, after, key)
+      }
     }
   }
 }
