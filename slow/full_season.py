@@ -2,8 +2,9 @@
 """Plays the largest season on the built server, in about six minutes: full_season.py PROGRAM
 
 A thousand growers fill every plot, and leave all five standing orders and a full sheet of orders for
-every day. Most of them cut every stem, which makes the longest diary pages. The server has 256 MB to
-do it in. This prints the time and the memory used.
+every day. Most of them cut every stem, which makes the longest diary pages. Then they take turns to
+ask for previews, without a pause. The server has 256 MB to do it in. This prints the time and the
+memory used.
 """
 import datetime, functools, http.client, json, os, socket, subprocess, sys, tempfile, time
 
@@ -89,14 +90,23 @@ def play():
         for number, token in enumerate(tokens[:PLOTS]):
             call("PUT", f"{season}/plant/orders/{day}", sheet(day, number % 10 > 0), token)
 
-    deadline = time.monotonic() + 300
+    deadline, previews, waits = time.monotonic() + 300, {}, []
     while "today" in (now := call("GET", season)):
         assert time.monotonic() < deadline, f"the season is stuck on day {now['today']}"
-        time.sleep(1)
+        if now["today"] > 118:
+            time.sleep(1)
+            continue
+        token, began = tokens[len(waits) % PLOTS], time.monotonic()
+        pages = call("GET", f"{season}/plant/preview?days=7", token=token)["pages"]
+        waits.append(time.monotonic() - began)
+        previews[pages[0]["day"]] = token, pages
+    print(f"{len(waits)} previews, the slowest in {max(waits):.2f} s")
     print("show planned for", opened["show_at"], "and held at", now["show_at"])
     planned, held = (datetime.datetime.fromisoformat(it["show_at"]) for it in (opened, now))
     assert held - planned < datetime.timedelta(seconds=2), "the season didn't keep to time"
 
+    for day, (token, pages) in previews.items():
+        assert call("GET", f"{season}/plant/diary?from={day}", token=token)["pages"][:3] == pages
     timed("tapes", lambda: call("GET", f"{season}/tapes"))
     diary = timed("longest diary", lambda: call("GET", f"{season}/plant/diary", token=tokens[1]))
     assert len(diary["pages"]) == 120 and len(diary["pages"][-1]["pieces"]) == 76

@@ -35,13 +35,16 @@ def play():
         for token in tokens:
             call("PUT", f"{season}/plant/orders/{day}", SHEET, token)
 
-    deadline = time.monotonic() + 60
+    deadline, previews = time.monotonic() + 60, []
     while (today := call("GET", season)["today"]) <= BUSY_DAYS[-1]:
         assert time.monotonic() < deadline, f"the season is stuck on day {today}"
+        previews += call("GET", f"{season}/plant/preview?days=7", token=tokens[-1])["pages"]
         time.sleep(1)
     pages = call("GET", f"{season}/plant/diary", token=tokens[-1])["pages"]
     busy = [page["day"] for page in pages if len(page["events"]) >= 320]
     assert busy == list(BUSY_DAYS), busy
+    last_day = pages[-1]["day"]
+    assert previews and all(page in pages for page in previews if page["day"] <= last_day)
 
 
 settings = {"STET_MEMORY": MEMORY, "STEWARD_NAME": LOGIN["name"], "STEWARD_PASSWORD": LOGIN["password"]}
