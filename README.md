@@ -26,6 +26,7 @@ Then anyone can join, sow a seed and leave orders:
     curl $plant --oauth2-bearer $ann --json '{"name":"Goliath"}'
     curl -X PUT $plant/orders/20 --oauth2-bearer $ann \
       --json '{"orders":[{"do":"water","litres":50},{"do":"bury","at":"m2"}]}'
+    curl "$plant/preview?days=3" --oauth2-bearer $ann
     curl $plant/diary --oauth2-bearer $ann
     curl $plant/sketch --oauth2-bearer $ann
 
@@ -62,6 +63,11 @@ alone, a plant gives about 100 kg. With one fruit, a buried main vine and an eye
 can pass 1,000 kg, which tapes at about 420 cm. The tape is only a guide: each seed secretly goes up
 to 5% heavy or light.
 
+To see what your orders will do while you can still change them, ask for `plant/preview?days=3`. It
+shows the pages that your diary will get if you change nothing, starting with today's, so you can tell
+whether you've eased enough to save a strained fruit. It's only a look, so try some orders and ask again.
+It reaches as far as the forecast, which is three days, since the weather after that is a secret.
+
 ## If you can't come every day
 
 Say once how your plant is to be looked after. Leave this set as you sow, and you can stay away until
@@ -84,7 +90,8 @@ optional.
 
 A `water` or `shade` order on a sheet decides that for its day. Your own two settings stay as the
 plant's `care`, and a diary page's `care` is what it really got. The diary has a `standing_order` event
-for each job, and `eased` if easing changed the day's water or shade.
+for each job, and `eased` if easing changed the day's water or shade. A preview follows your standing
+orders too, so look at one after you change `keep`, to see which fruit it will take off.
 
 ## Routes
 
@@ -104,6 +111,7 @@ for each job, and `eased` if easing changed the day's water or shade.
 | `PUT /seasons/:id/plant/standing` | its grower | Replaces the standing orders, until the show. `{}` withdraws them |
 | `GET /seasons/:id/plant/standing` | its grower | The standing orders, or `{}` |
 | `GET /seasons/:id/plant/diary?from=1` | its grower | A page a day: weather, sugar accounts, tapes, strain and events |
+| `GET /seasons/:id/plant/preview?days=1` | its grower | The diary's next pages if nothing is changed, until the show. `days` is from 1 to 7, but there's no page after the forecast's three days, or after day 120 |
 | `GET /healthz` | anyone | Whether the server is ready |
 
 A refusal looks like `{"error":"day_over","message":"That day has already ended."}`. One for a bad
@@ -158,8 +166,8 @@ its tables do.
      each is answered in turn on that day's page. What each does, but for a cut, is only tested.
    - Nothing is proved about time, memory or disk space. While the disk is full, no day can end.
 7. *Privacy.* No route or job lets anyone but its grower sow a plant, give it orders or change its
-   standing orders, takes an order for a day that has ended, or rewrites a diary. The diary, the orders
-   and the standing orders that a grower is sent are their own.
+   standing orders, takes an order for a day that has ended, or rewrites a diary. The diary, the
+   preview, the orders and the standing orders that a grower is sent are their own.
 8. *Kept fruit.* Standing orders leave each fruit and flower at a kept joint as it was, and all of them
    if there's no `keep`. Each piece that had a flower or an unsplit fruit after the sheet still has one
    after them.
@@ -169,6 +177,13 @@ its tables do.
    never change the grower's own settings, or overrule a sheet's water or shade.
    - Which jobs they choose, in what order, and what water and shade they give are only tested. The
      search for the fewest litres is proved by itself.
+10. *Previews.* Until the show, a grower is sent a page for each day that they ask for, from today to
+    the end of the forecast or day 120. As a day ends, the diary gets just the page that was previewed
+    for it, and the later ones stay as they were shown. Between days, no route or job but the grower's
+    own requests can change what a preview shows (src/foresight.stet).
+    - That rests on only the daily job ending a day, which the compiler checks. Reading `days` from the
+      request is only tested.
+11. *Only a look.* The compiler checks that the preview's route saves nothing.
 
 **Checked at every change to the stored data,** which is refused if one fails:
 - A season goes a day at a time, and never early. This one isn't proved.
@@ -181,6 +196,7 @@ its tables do.
 - That the standing orders shown above bring a fruit to the show, and that a grower's go with their account.
 - That growers can't see each other's plants, or tell what orders or standing orders they have left.
 - That no day, accepted order or standing order is lost in a crash, a power cut or a race with the day's end.
-- The largest season, with 1,000 growers, who each have standing orders and 320 orders every day, at a
-  day a second, by `slow/full_season.py tmp/main`. It keeps to time in 256 MB. Orders and diaries are on
-  disk, and take about 300 MB there. A finished season's plants and standing orders stay in memory.
+- The largest season, with 1,000 growers, who each have standing orders and 320 orders every day, and
+  take turns to ask for previews, at a day a second, by `slow/full_season.py tmp/main`. It keeps to time
+  in 256 MB. Orders and diaries are on disk, and take about 300 MB there. A finished season's plants and
+  standing orders stay in memory.
