@@ -119,34 +119,38 @@ value also has its `field`, such as `keep[0]`.
 
 ## What's proved, and what isn't
 
-The numbers are those of the rules in NOTES.md. No proof covers signing in, a handler's passing on the
-right caller, or writing a reply as JSON, which are tested. The proofs take the store's word for what
-its tables do.
+The numbers are those of the rules in NOTES.md. These gaps are common to them all:
+- Signing in, reading a request, acting for the right caller and writing JSON are only tested.
+- The proofs are mostly about what's saved. A page that's sent is proved to have the saved page's day,
+  warnings and splits. Its other figures and its wording aren't proved right, and nor are those in the
+  forecast, the plant's own view or the public tapes.
+- The proofs take the store's word for what its tables do.
 
 **Proved,** for any plant, orders, standing orders and weather:
-1. *Sugar.* Each day, the sugar that a plant spends plus what it has left is exactly what it made plus
-   what it had stored. No store goes below zero, and all the sugar in new roots, joints and fruit was
-   paid. That holds of the plant and the page that are saved. The sharing out allots all the sugar
-   that's on offer, until nobody wants more. That each joint is then fed its share, and that a plant
-   grows at all, is only tested.
+1. *Sugar.* Each day, the sugar that the saved page says was spent, plus what the plant has left, is
+   exactly what it made plus what it had stored. No store goes below zero, and all new roots, joints and
+   fruit are paid for. All the sugar on offer is shared out, until no joint wants more.
+   - It's only tested that the page's `stored_mg` is what's left, that each joint is fed its share, and
+     that a plant grows at all.
 2. *Cuts.* An order to cut a stem that has grown does cut it, and no cut heals. No piece of a vine has
    joints on both sides of a cut, no tip grows into one, and the sugar accounts balance in each piece
-   by itself. A piece that no order or standing job touches gets the water, and has the day, that it
-   would have had alone with that day's watering and shade. One with no roots makes no sugar, and fares
-   the same in wet soil as in dry.
+   by itself. A piece that no order or standing order touches grows just as it would alone, given the
+   same watering and shade. One with no roots makes no sugar, and fares the same in wet soil as in dry.
 3. *Warnings.* A fruit splits only if the last page of the saved diary warned of it, at its joint.
    The next day is set to end at least half a day's length after that page, and is never brought
-   forward. The daily job ends no day until it has been running for that long, or for an hour. A
-   grower is sent every page from the day that they ask for, with each warning and split at its joint.
-   - The wording is only tested, and so is that the job is given the time when it started.
-   - The server can't tell whether growers could reach it while it was up.
+   forward. No day ends until the server has been up for half a day's length, or an hour if that's
+   less. A grower is sent every page from the day that they ask for.
+   - That the server notes the right time as it starts is only tested.
+   - Time to read isn't assured: a server that's paused, or that growers can't reach, counts as up.
 4. *Secrets.* Only the code that holds the show can weigh a fruit, and it runs only once the season
-   is over. No reply or refusal under `/seasons/:id` changes if the seeds have other hefts, or the
-   weather is different after the forecast (src/secrets.stet). The list of seasons says no more of
-   each than its own route does.
-   - The list's order is outside that proof, and so is how long a reply takes. Opening a season
-     replies with what its own route does. That a day's growth doesn't depend on either secret rests
-     on what the plant is given, which is just that day's weather and its orders, and on tests.
+   is over. Until then, no reply or refusal under `/seasons/:id` gives away a seed's heft (how heavy or
+   light its fruit go) or the weather after the forecast (src/secrets.stet). The list of seasons says no
+   more of each than `GET /seasons/:id` does.
+   - The proof leaves out the reply to opening a season, the list's order and how long a reply takes.
+     It leaves out growth too, but a growing plant is given only that day's weather and its orders, and
+     tests check that neither secret affects it.
+   - The heft is all that hides a weight: a grower with one fruit can work out the rest from their
+     diary. That each heft is drawn at random, up to 5% either way, is only tested.
    - The weather is drawn a day at a time from the system's randomness. It comes in spells of up to a
      week, so the forecast does hint at the days just after it.
 5. *The show.* As the last day ends, each grower in the season, and nobody else, is placed with the
@@ -154,35 +158,35 @@ its tables do.
    the gram. More grams always mean a better place, and equal weights share one. The results list
    every grower with their own place and weight, or as unplaced, best first. They're refused until the
    show, and change only when a grower leaves. That the saved places run 1, 2, 2, 4 is only tested.
-6. *Days.* When a day ends, every plant in the season gets one page, with the weather that was
-   forecast, and a plant changes at no other time. A season keeps its calendar and its weather. Growing
+6. *Days.* When a day ends, every plant in the season gets one page, with the season's weather for that
+   day, and a plant changes at no other time. A season keeps its calendar and its weather. Growing
    the plants, weighing them and placing them can't overflow or panic, apart from the store's checks
    on itself and its files.
-   - That rests on `State.is_valid`, which holds of a new server and is kept by every route and job.
-     Saved data isn't checked against all of it, though a plant's bounds are checked each morning.
+   - That assumes sound data (`State.is_valid`). A new server's is sound, and every route and job keeps
+     it so, but data that's read back from the disk is only partly checked.
    - Looking up the season, and finding and saving the show's rows, aren't proved never to panic. It
      is proved that each plant has its heft, and no result yet.
    - Orders are accepted for any day that hasn't ended, are saved and listed as they were sent, and
      each is answered in turn on that day's page. What each does, but for a cut, is only tested.
-   - Nothing is proved about time, memory or disk space. While the disk is full, no day can end.
+   - It isn't proved that a day does end, or that nobody can hold a season up. No day can end while the
+     disk is full or memory is short, and callers who only read can make it short (REVIEWS.md).
 7. *Privacy.* No route or job lets anyone but its grower sow a plant, give it orders or change its
    standing orders, takes an order for a day that has ended, or rewrites a diary. The diary, the
    preview, the orders and the standing orders that a grower is sent are their own.
 8. *Kept fruit.* Standing orders leave each fruit and flower at a kept joint as it was, and all of them
    if there's no `keep`. Each piece that had a flower or an unsplit fruit after the sheet still has one
-   after them.
-9. *By hand.* A day with standing orders gives the vine, the soil and the page, but for its events, that
-   the same sheet would with that page's jobs, water and shade added to it (src/by_hand.stet). Each saved
-   day is worked out with the plant's own saved standing orders, which are taken until the show. They
-   never change the grower's own settings, or overrule a sheet's water or shade.
+   after them, though it may be only a flower.
+9. *By hand.* Standing orders grow the same plant as ordering the same jobs, water and shade by hand,
+   and only the diary's events differ (src/by_hand.stet). Each day uses the plant's own standing orders,
+   which can be changed until the show. They never change the grower's own settings, or overrule a
+   sheet's water or shade.
    - Which jobs they choose, in what order, and what water and shade they give are only tested. The
      search for the fewest litres is proved by itself.
-10. *Previews.* Until the show, a grower is sent a page for each day that they ask for, from today to
-    the end of the forecast or day 120. As a day ends, the diary gets just the page that was previewed
-    for it, and the later ones stay as they were shown. Between days, no route or job but the grower's
-    own requests can change what a preview shows (src/foresight.stet).
-    - That rests on only the daily job ending a day, which the compiler checks. Reading `days` from the
-      request is only tested.
+10. *Previews.* Until the show, a grower is sent a page for each day that they ask for, starting with
+    today, but three at most and none after day 120. As a day ends, the diary gets just the page that was
+    previewed for it, and the later ones stay as they were shown. Between days, only the grower can
+    change what their preview shows (src/foresight.stet).
+    - That rests on only the daily job ending a day, which the compiler checks.
 11. *Only a look.* The compiler checks that the preview's route saves nothing.
 
 **Checked at every change to the stored data,** which is refused if one fails:
@@ -198,5 +202,5 @@ its tables do.
 - That no day, accepted order or standing order is lost in a crash, a power cut or a race with the day's end.
 - The largest season, with 1,000 growers, who each have standing orders and 320 orders every day, and
   take turns to ask for previews, at a day a second, by `slow/full_season.py tmp/main`. It keeps to time
-  in 256 MB. Orders and diaries are on disk, and take about 300 MB there. A finished season's plants and
-  standing orders stay in memory.
+  in 256 MB with one request at a time, but many at once can stall it (REVIEWS.md). Orders and diaries
+  are on disk, and take about 300 MB there. A finished season's plants and standing orders stay in memory.
