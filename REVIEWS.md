@@ -55,3 +55,55 @@ README.md or NOTES.md names each of these. I tried them, and each could hurt a g
   and the worst strain was 91.
 
 I didn't try a full disk or damaged files.
+
+## 2027-01-09, at a7c8400
+
+A second look at the same code, so the two bugs above still stand.
+
+### Bug
+
+**3. Doing what a strain warning says can split a fruit that would have been safe.** Every warning says
+"Less water or more shade will slow it." Less water speeds the fruit up if it drains a waterlogged plot,
+and more shade does so on a hot day. The weather is random, so I grew twin plants in 150 seasons on the
+built server. One twin changed nothing. The other followed the advice, on a day that I picked by preview.
+- *Input, less water:* Both sow on day 1, order 100 litres, and put
+  `{"keep":["m6","m9"],"pinch":true,"bury":true}`. After a warning with the soil over 90%, one orders
+  `{"do":"water","litres":50}`.
+- *Input, more shade:* Both sow on day 1, stay at 30 litres, and put
+  `{"keep":["m9"],"pinch":true,"bury":true}`. After a warning with a scorching day to come, one orders
+  `{"do":"shade","percent":40}`.
+- *Right answer:* The twin that follows the advice swells no faster than the other, since the diary
+  promises that with no exception. Or else the warning gives advice that's true for that plant and day.
+- *What it did, less water:* Both were warned on day 49, at strain 69. On day 50 the one with less water
+  fed its fruit 1,710 g of sugar against 1,315 g, and on day 51 `m6` split. Its twin never split, and
+  showed 833 kg. In 49 of the 150 seasons, only the twin that followed the advice ever had a split.
+- *What it did, more shade:* Both were warned on day 61, at strain 84. Day 62 had 89% sun and 29 degrees.
+  The shaded one fed its only fruit 1,444 g against 1,165 g, and it split that day. Its twin never split,
+  and showed 779 kg. That was the outcome in 5 of the 150 seasons.
+- *Nearby:* It happens without picking the day. With the first input and
+  `"ease":{"strain":50,"litres":50,"percent":0}` in place of the order, 66 of 100 plants had a split,
+  against 43 with no `ease`. Even README.md's "No water and deep shade will slow it" can fail at 33
+  degrees: 0 litres and 80% shade took a strain of 58 to 78, while the twin's fell to 50. I never saw
+  that cause a split. Previews did show what was coming, but nothing tells a grower to doubt the advice.
+
+### Known gaps, for the owner to decide
+- **Finished seasons fill the memory, and then a running one stops.** README.md says that their plants
+  stay in memory, but not how soon that matters. I played seasons of 1,000 growers in 256 MB, with its
+  standing orders and no sheets. The ninth to twelfth, run together, stuck on days 98 and 120. The
+  thirteenth, run alone, stuck on day 69. Each time I waited about two minutes, with one read a second,
+  while the log said `memory is full`. A restart got them to their shows, but opening a fourteenth got
+  507. No route removes a finished season, and `/healthz` still said `ok` while the thirteenth was stuck.
+- **A full disk refuses orders, and the overdue day ends as soon as there's room.** I made writes fail
+  for 20 s, by a limit on the size of files. Sheets and logins got 507, and within 2 s of lifting it the
+  days were going again. So a grower could read a last warning, and have no chance to act on it.
+
+### What else I tried, and found sound
+- Upgrading from three earlier builds in mid-season, with random orders and kills during startup.
+  Diaries, plants, orders and weather were unchanged, and each old build then refused the data.
+- Data files removed, cut short, with a bit flipped, or swapped for older ones. The server refused to
+  start, gave 500 for the damaged diaries, or had lost nothing. It never sent a wrong page or sheet.
+- After the failed writes, no day was skipped and no refused sheet turned up.
+- Deleting 400 accounts while each was sowing and leaving orders in six seasons, with ten kills. No plant
+  was left behind. A second server on the same data is refused, and no day ended during a slow shutdown.
+- Misspelled and repeated fields, names in other scripts, time zones, and paging through 461 seasons.
+  A plant left alone gave about 100 kg, as README.md says.
