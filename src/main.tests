@@ -80,6 +80,26 @@ test "a season needs a name, a day's length and a start that make sense" with sc
   })
 }
 
+test "a start that's out of range is refused by its field, and opens no season" with scenarios {
+  with_server(() => {
+    steward = log_in("steward")
+    for start_at in ["2020-01-01T00:00:00Z", time.format(Clock.now() + day * 367)] {
+      reply = steward.post("/seasons", starting_at(start_at))
+      expect reply.status() == 400 and reply.text_at("error") == "bad_start"
+      expect reply.text_at("field") == "starts_at"
+      expect reply.text_at("message") == "A season has to start within the coming year."
+    }
+
+    expect anonymous().get("/seasons").json_at("seasons") == "[]"
+    expect steward.post("/seasons", starting_at(time.format(Clock.now() + day * 365))).status()
+      == 201
+  })
+}
+
+fn starting_at(start_at: Str) -> Text {
+  json.object().put("name", "Winter").put("starts_at", start_at).finish()
+}
+
 test "anyone can follow a season's days and weather" with scenarios {
   with_server(() => {
     season = open_season()
