@@ -87,7 +87,7 @@ test "a start that's out of range is refused by its field, and opens no season" 
       reply = steward.post("/seasons", starting_at(start_at))
       expect reply.status() == 400 and reply.text_at("error") == "bad_start"
       expect reply.text_at("field") == "starts_at"
-      expect reply.text_at("message") == "A season has to start within the coming year."
+      expect reply.text_at("message") == "starts_at: A season has to start within the coming year."
     }
 
     expect anonymous().get("/seasons").json_at("seasons") == "[]"

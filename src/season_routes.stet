@@ -92,7 +92,9 @@ fn open(caller: Staff<Text>, request: Request, new: NewSeason) -> Response {
   database.write(request, caller, (state, tx) => {
     starts_at: Moment = new.starts_at else tx.now
     if not (tx.now <= starts_at <= tx.now + longest_notice) {
-      fail error.bad_request("A season has to start within the coming year.", code: "bad_start")
+      refusal =
+        error.bad_request("A season has to start within the coming year.", code: "bad_start")
+      fail error.with_field(refusal, "starts_at")
     }
 
     id = tx.new_id()
