@@ -73,6 +73,50 @@ test "the diary tells of a fruit's setting and its split once each, with warning
 
 const fair = Weather { sky: :fair, sun_percent: 75, celsius: 24, rain_mm: 0 }
 
+// The strain at m6 on the three days from `today`, and what each page says of that fruit.
+fn next_at_m6(
+  take plant: Plant,
+  today: Day,
+  sheet: [Order],
+  weather: Weather,
+  standing: Standing,
+) -> List<(Int?, List<Text>)> {
+  var days = List<(Int?, List<Text>)>()
+  for day in today..today + 3 {
+    page = plant.live(day, weather, if day == today { sheet } else { [] }, standing)
+    news = page.events.filter(
+      event => event is :strain_warning(spot) | :split(spot) and spot == at("m6")
+    )
+    days.push((strain_at_m6(page), news.map(event => event.describe())))
+  }
+
+  days
+}
+
+fn strain_at_m6(page: Page) -> Int? { page.tapes.first_where(tape => tape.at == at("m6"))?.strain }
+
+test "Ann's warning doesn't promise that less water helps, since 50 litres would split her fruit" {
+  mild = Weather { sky: :fair, sun_percent: 55, celsius: 22, rain_mm: 0 }
+  standing = Standing { keep: [at("m6"), at("m9")], pinch: true, bury: true }
+  var plant = Plant.seedling(), page = plant.live(1, mild, [water(100)], standing)
+  for day in 2..=48 {
+    expect page.events.all(event => event is not :strain_warning(_))
+    page = plant.live(day, mild, [], standing)
+  }
+
+  warning: Text =
+    "The skin is straining at m6, and could split. No water and 80% shade usually slow it, "
+      + "but easing can speed it up, so check the preview."
+  expect page.events.any(event => event.describe() == warning)
+  expect strain_at_m6(page) == 60 and page.soil == 100
+  expect next_at_m6(plant, 49, [], mild, standing)
+    == [(80, [warning]), (95, [warning]), (96, [warning])]
+  expect next_at_m6(plant, 49, [water(50)], mild, standing)
+    == [(80, [warning]), (none, ["The fruit at m6 has split, and is out of the show."]), (none, [])]
+  expect next_at_m6(plant, 49, [water(0), shade(80)], mild, standing)
+    == [(45, []), (33, []), (24, [])]
+}
+
 test "orders are carried out in turn, and the diary says why one couldn't be" {
   var plant = Plant.seedling()
   pinch: Order = :pinch(Place { at: at("m0") })
