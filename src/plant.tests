@@ -117,6 +117,50 @@ test "Ann's warning doesn't promise that less water helps, since 50 litres would
     == [(45, []), (33, []), (24, [])]
 }
 
+// A day after a warning, as it goes with no change of care, and with less water or more shade.
+data Twins { warning: Text, kept: Page, eased: Page, is_faster: Bool }
+
+// Each such day of a season with this much water. Both twins start from the same plant.
+fn twins(seed: Int, litres: climate.Litres, easing: [Order]) -> List<Twins> {
+  var plant = Plant.seedling(), warning: Text? = none, all = List<Twins>()
+  for days_done, forecast in weather_of(seed) {
+    (eve, sheet) = (copy plant, tidy_up(plant) + [water(litres)])
+    kept = plant.live(days_done + 1, forecast, sheet)
+    if warning is some(words) {
+      (twin, eased) = eve.lived(days_done + 1, forecast, sheet + easing, Standing {})
+      all.push(Twins { warning: words, kept, eased, is_faster: bulk(twin) > bulk(plant) })
+    }
+
+    warning = kept.events.first_where(event => event is :strain_warning(_))?.describe()
+  }
+
+  all
+}
+
+fn bulk(plant: Plant) -> Int { plant.vine.fruit().sum(placed => placed.fruit.millilitres) }
+
+test "easing speeds a fruit up only when README.md says so, and only after a warning that it can" (
+  seed: u32,
+  litres: climate.Litres,
+  less: climate.Litres,
+  more: climate.Shade,
+) {
+  for day in twins(seed, litres, [water(min(litres, less)), shade(more)]) {
+    if not day.is_faster { continue }
+    Twins { warning, kept, eased, .. } = day
+    is_drained = kept.soil > 90 and eased.soil <= 90
+    is_relieved = kept.weather.celsius > 27 or kept.pieces[0].water_percent < 100
+    expect is_drained or (more > 0 and (is_relieved or eased.soil > kept.soil))
+    expect warning.contains("easing can speed it up") and not warning.contains("will")
+  }
+}
+
+test "no water and 80% shade usually slow a strained fruit" {
+  litres = each(30, 60, 100)
+  days = List.filled_by(20, seed => twins(seed, litres, [water(0), shade(80)])).flat_map(all => all)
+  expect days.size >= 20 and days.count(day => day.is_faster) * 10 <= days.size
+}
+
 test "orders are carried out in turn, and the diary says why one couldn't be" {
   var plant = Plant.seedling()
   pinch: Order = :pinch(Place { at: at("m0") })
