@@ -58,8 +58,14 @@ the roots, tips and fruit, and most to those that are near and hungry. What nobo
 | `{"do":"cut","at":"m7s1"}` | Cuts the stem that leads into a joint. What's beyond lives on its own roots and leaves, if it can. |
 
 A fruit that swells faster than its skin can stretch builds up strain, by at most 20 a day. From 50
-the diary warns you each day, and at 100 it splits. No water and deep shade will slow it. Left
-alone, a plant gives about 100 kg. With one fruit, a buried main vine and an eye on the strain, it
+the diary warns you each day, and at 100 it splits. No water and 80% shade usually slow it, but
+easing can speed it up, so check the preview:
+- Less water speeds a fruit up when it drains a waterlogged plot, since roots struggle while the soil
+  is over 90%, and recover as soon as it isn't.
+- More shade can speed it up on a day over 27 degrees, by cooling the plant, or when the leaves are
+  short of water, since they then drink less. It also keeps the soil wetter, which swells a fruit.
+
+Left alone, a plant gives about 100 kg. With one fruit, a buried main vine and an eye on the strain, it
 can pass 1,000 kg, which tapes at about 420 cm. The tape is only a guide: each seed secretly goes up
 to 5% heavy or light.
 
@@ -90,8 +96,9 @@ optional.
 
 A `water` or `shade` order on a sheet decides that for its day. Your own two settings stay as the
 plant's `care`, and a diary page's `care` is what it really got. The diary has a `standing_order` event
-for each job, and `eased` if easing changed the day's water or shade. A preview follows your standing
-orders too, so look at one after you change `keep`, to see which fruit it will take off.
+for each job, and `eased` if easing changed the day's water or shade. A mild `ease` can speed a fruit up,
+just as easing by hand can. A preview follows your standing orders too, so look at one after you change
+`ease`, or to see which fruit `keep` will take off.
 
 ## Routes
 
@@ -195,8 +202,10 @@ The numbers are those of the rules in NOTES.md. These gaps are common to them al
 
 **Only tested:**
 - That sugar favours the near and the hungry, how sugar turns into size, and that good care wins.
-- That a split has two days of warnings in the diary, and that heeding the first saves the fruit. It's
-  proved that a fruit with no warning can't split on either of its next two days of growth.
+- That a split has two days of warnings in the diary. It's proved that a fruit with no warning can't
+  split on either of its next two days of growth.
+- That no water and 80% shade usually slow a strained fruit, and when easing speeds one up. From the first
+  warning on, they saved the fruit in each season that was tried, but that's no promise.
 - That the standing orders shown above bring a fruit to the show, and that a grower's go with their account.
 - That growers can't see each other's plants, or tell what orders or standing orders they have left.
 - That no day, accepted order or standing order is lost in a crash, a power cut or a race with the day's end.

@@ -47,7 +47,8 @@ pub fn Event.describe(self) -> Text {
     :eased => "A fruit's skin is under strain, so standing orders gave less water or more shade."
     :fruit_set(spot) => "A fruit has set at {spot}."
     :strain_warning(spot) =>
-      "The skin is straining at {spot}, and could split. Less water or more shade will slow it."
+      "The skin is straining at {spot}, and could split. No water and 80% shade usually slow it, "
+        + "but easing can speed it up, so check the preview."
     :split(spot) => "The fruit at {spot} has split, and is out of the show."
     :wilting(top) => "The leaves from {top} on are wilting. They need more water, or more roots."
     :waterlogged => "The soil is waterlogged, and the roots are struggling."
