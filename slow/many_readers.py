@@ -15,18 +15,21 @@ with tempfile.TemporaryDirectory() as folder:
         season, _ = open_largest_season(server, tokens)
         server.wait_for_day(season, 72, patience=200)
 
-    for route, token, connections in [
-        ("tapes", None, 60),
-        ("plant/diary", tokens[1], 30),
-        ("plant/preview?days=3", tokens[1], 60),
+    for crowd, route, token, connections in [
+        (Server.readers, "tapes", None, 60),
+        (Server.readers, "plant/diary", tokens[1], 30),
+        (Server.readers, "plant/preview?days=3", tokens[1], 60),
+        (Server.readers, "plant/orders", tokens[1], 60),
+        (Server.readers, "plant/diary", tokens[1], 400),
+        (Server.slow_readers, "plant/diary", tokens[1], 60),
     ]:
         shutil.copytree(day_72, data)
         with Server(sys.argv[1], data) as server:
             # The copy is behind time, so its days are due twice as often as they would have been.
-            with server.readers(f"{season}/{route}", token, connections):
-                first = server.today(season)
+            first = server.today(season)
+            with crowd(server, f"{season}/{route}", token, connections):
                 time.sleep(20)
-                days = server.today(season) - first
-            print(f"{route} on {connections} connections: {days} days, {server.peak_memory()}", flush=True)
+            days = server.today(season) - first
+            print(f"{connections} {crowd.__name__} of {route}: {days} days, {server.peak_memory()}", flush=True)
             assert days >= 15
         shutil.rmtree(data)

@@ -106,6 +106,16 @@ class Server:
                 thread.join()
         assert set(statuses) - {503} == {200}, (path, collections.Counter(statuses))
 
+    @contextlib.contextmanager
+    def slow_readers(self, path, token, connections):
+        """During the `with`, each connection has asked many times, and takes none of its replies."""
+        request = f"GET {path} HTTP/1.1\r\nhost: 127.0.0.1\r\nauthorization: Bearer {token}\r\n\r\n"
+        with contextlib.ExitStack() as sockets:
+            for _ in range(connections):
+                reader = sockets.enter_context(socket.create_connection(("127.0.0.1", self.port)))
+                reader.sendall(request.encode() * 20)
+            yield
+
     def peak_memory(self):
         with open(f"/proc/{self.process.pid}/status") as status:
             return next(" ".join(line.split()) for line in status if line.startswith("VmHWM"))

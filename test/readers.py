@@ -3,10 +3,13 @@
 
 slow/many_readers.py does the same with the largest season.
 """
-import os
+import contextlib, os
 from harness import Server, full_sheet
 
 GROWERS, LAST_DAY = 400, 60
+
+# The other routes that read the data, but for the results, which are refused until the show.
+OTHERS = ["", "/weather", "/plant", "/plant/sketch", "/plant/standing", "/plant/orders", "/plant/preview?days=3"]
 
 with Server(os.environ["PROGRAM"], "data", memory="64M") as server:
     tokens = [server.join(number) for number in range(GROWERS)]
@@ -21,6 +24,18 @@ with Server(os.environ["PROGRAM"], "data", memory="64M") as server:
             server.send("PUT", f"{season}/plant/orders/{day}", sheet, token)
     server.wait_for_day(season, first + 25)
 
+    def see_days_go_on():
+        server.connections.clear()  # A full server closes a connection that's idle.
+        server.wait_for_day(season, server.today(season) + 3, patience=10)
+
     for route, token in [("/tapes", None), ("/plant/diary", tokens[0])]:
         with server.readers(season + route, token, connections=100):
-            server.wait_for_day(season, server.today(season) + 3, patience=10)
+            see_days_go_on()
+
+    with contextlib.ExitStack() as crowds:
+        for path in ["/seasons"] + [season + route for route in OTHERS]:
+            crowds.enter_context(server.readers(path, tokens[0], connections=15))
+        see_days_go_on()
+
+    with server.slow_readers(f"{season}/plant/diary", tokens[0], connections=100):
+        see_days_go_on()
