@@ -1,10 +1,7 @@
 # Notes
 
 ## Open questions about the spec
-- Should a preview reach further than the forecast? Its ticket allows `days` up to 7, but a page shows
-  its day's weather, and rule 4 keeps that secret after the three-day forecast. Made-up weather would
-  break rule 10. So `days` from 4 to 7 is accepted, and gives the same pages as 3. A longer preview
-  needs a longer forecast, for everyone.
+None.
 
 ## Rules that must always hold
 1. My plant never spends more sugar than it has made or stored.
@@ -21,6 +18,7 @@
 9. With standing orders, my plant grows exactly as if I had given the same jobs, water and shade by hand.
 10. If I change nothing, each page that I previewed is exactly the page that my diary gets.
 11. Asking for a preview changes nothing.
+12. No readers stop my season's days.
 
 ## Other rules
 - A day's orders are carried out in the order given, before that day's growth. They can be changed
@@ -46,6 +44,10 @@
   falls due sooner is put off until then, since a warning that nobody could have read isn't a warning.
 - A day never lasts less than half its length, so after an outage a season catches up at double speed,
   and the show can be later than it was announced.
+- Readers are answered one at a time, and one who has waited ten seconds gets 503. While a day is due, a
+  crowd gets 20 replies a second at most, but someone who is alone isn't held back.
+- The server keeps 3 connections open for each MB of its memory, and closes idle or slow ones beyond that.
+  Once large replies that haven't been taken fill a 32nd of its memory, the next gets 503.
 - Anyone may join and enter, so one person with many accounts can grow many plants, or take every plot.
 - A grower may sow until the last day ends, and has only the days that are left. There's no second
   seed, and the steward may enter like anyone else.

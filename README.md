@@ -122,7 +122,8 @@ just as easing by hand can. A preview follows your standing orders too, so look 
 | `GET /healthz` | anyone | Whether the server is ready |
 
 A refusal looks like `{"error":"day_over","message":"That day has already ended."}`. One for a bad
-value also has its `field`, such as `keep[0]`.
+value also has its `field`, such as `keep[0]`. The days come before the readers, so when many call at
+once, they wait their turn or get 503.
 
 ## What's proved, and what isn't
 
@@ -176,7 +177,7 @@ The numbers are those of the rules in NOTES.md. These gaps are common to them al
    - Orders are accepted for any day that hasn't ended, are saved and listed as they were sent, and
      each is answered in turn on that day's page. What each does, but for a cut, is only tested.
    - It isn't proved that a day does end, or that nobody can hold a season up. No day can end while the
-     disk is full or memory is short, and callers who only read can make it short (REVIEWS.md).
+     disk is full or memory is short.
 7. *Privacy.* No route or job lets anyone but its grower sow a plant, give it orders or change its
    standing orders, takes an order for a day that has ended, or rewrites a diary. The diary, the
    preview, the orders and the standing orders that a grower is sent are their own.
@@ -211,5 +212,7 @@ The numbers are those of the rules in NOTES.md. These gaps are common to them al
 - That no day, accepted order or standing order is lost in a crash, a power cut or a race with the day's end.
 - The largest season, with 1,000 growers, who each have standing orders and 320 orders every day, and
   take turns to ask for previews, at a day a second, by `slow/full_season.py tmp/main`. It keeps to time
-  in 256 MB with one request at a time, but many at once can stall it (REVIEWS.md). Orders and diaries
-  are on disk, and take about 300 MB there. A finished season's plants and standing orders stay in memory.
+  in 256 MB. Orders and diaries are on disk, and take about 300 MB there. A finished season's plants and
+  standing orders stay in memory.
+- That its days go on while up to 400 connections read it, or ask and never take their replies, by
+  `slow/many_readers.py tmp/main`. The compiler checks that every route's reads wait their turn.

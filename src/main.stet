@@ -14,6 +14,7 @@ import ./accounts
 import ./daily
 import ./order_routes
 import ./plot_routes
+import ./reading
 import ./scales
 import ./season_routes
 import ./secrets
@@ -41,11 +42,15 @@ fn main() {
   system.private_file_modes()  // so that this machine's other users can't read what it saves
   host = settings.host("HOST") else "127.0.0.1"
   port = settings.port("PORT") else 8080
-  http_config = http.Config { max_body: 65_536, staff_role: steward_role, logged_params: ["id"] }
+  http_config = reading.with_room_for_a_day(http.Config {
+    max_body: 65_536,
+    staff_role: steward_role,
+    logged_params: ["id"],
+  })
 
   // Check the settings first, since opening the data may upgrade it, and that can't be undone.
   http_config.validate(host)
-  with saved_state.Store = saved_state_disk.open(database) {
+  with saved_state.Store = saved_state_disk.open(database), reading.Turns = reading.turns() {
     members.add_admin_from_env("STEWARD_NAME", "STEWARD_PASSWORD", database, steward_role)
     cores.each(config.core_count(port), _ => {
       http.serve(

@@ -206,6 +206,21 @@ test "each day adds a page to every diary, from the day that the plant was sown"
   })
 }
 
+test "readers who come together as a day ends each get their own reply" with scenarios {
+  with_server(() => {
+    season = open_season()
+    growers = [sow("ann", season), sow("bo", season), sow("cy", season)]
+    ends = time.parse(anonymous().get(season).text_at("day_ends_at")) else panic("that's a time")
+    wait(ends - Clock.now() - 1ms)
+    names = simulate(only: [], () => {
+      tasks.map_index(6, i => growers[i % 3].get("{season}/plant").text_at("name"))
+    })
+
+    expect names == List.filled_by(6, i => "{growers[i % 3].name}'s giant")
+    expect becomes_true(2s, () => today(season) == 2)
+  })
+}
+
 test "whatever fails, no plant skips a day or lives one twice" with scenarios {
   with_server(() => {
     season = open_season()

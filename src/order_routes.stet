@@ -7,6 +7,7 @@ import server/rules
 import server/verbs { Verbs }
 import ./order { Orders }
 import ./plot_routes { own_entry, today_or_refuse }
+import ./reading
 import ./season { Day }
 import ./standing { Standing }
 import ./state { database, days_from, OrderSheet, State }
@@ -57,8 +58,8 @@ pub fn replace_day(edit state: State, grower: Str, id: Str, day: Day, orders: Or
 
 pub data WaitingView is Json { days: List<DayView> }
 
-fn list(caller: SignedIn<Text>, request: Request, id: Str) -> WaitingView {
-  database.read(request, state => waiting(state, caller.id, id))
+fn list(caller: SignedIn<Text>, request: Request, id: Str) -> Response {
+  reading.reply(request, state => waiting(state, caller.id, id))
 }
 
 pub fn waiting(state: State, grower: Str, id: Str) -> WaitingView {
@@ -106,8 +107,8 @@ pub fn replace_standing(edit state: State, grower: Str, id: Str, new: Standing) 
   new
 }
 
-fn show_standing(caller: SignedIn<Text>, request: Request, id: Str) -> Standing {
-  database.read(request, state => own_standing(state, caller.id, id))
+fn show_standing(caller: SignedIn<Text>, request: Request, id: Str) -> Response {
+  reading.reply(request, state => own_standing(state, caller.id, id))
 }
 
 pub fn own_standing(state: State, grower: Str, id: Str) -> Standing {

@@ -9,6 +9,7 @@ import ./diary { Event, Page, PieceDay, Tape }
 import ./foresight { foreseen }
 import ./joint { Joint }
 import ./plant { Plant }
+import ./reading
 import ./scales { Heft }
 import ./season { Day, Name, Season, season_days }
 import ./sketch
@@ -101,8 +102,8 @@ pub fn enter(edit state: State, grower: Str, id: Str, grower_name: Str, name: Na
   view(entry)
 }
 
-fn show(caller: SignedIn<Text>, request: Request, id: Str) -> PlantView {
-  database.read(request, state => own_plant(state, caller.id, id))
+fn show(caller: SignedIn<Text>, request: Request, id: Str) -> Response {
+  reading.reply(request, state => own_plant(state, caller.id, id))
 }
 
 pub fn own_plant(state: State, grower: Str, id: Str) -> PlantView {
@@ -110,7 +111,7 @@ pub fn own_plant(state: State, grower: Str, id: Str) -> PlantView {
 }
 
 fn show_sketch(caller: SignedIn<Text>, request: Request, id: Str) -> Response {
-  http.text(200, database.read(request, state => own_sketch(state, caller.id, id)))
+  reading.reply(request, state => http.text(200, own_sketch(state, caller.id, id)))
 }
 
 pub fn own_sketch(state: State, grower: Str, id: Str) -> Text {
@@ -163,8 +164,8 @@ fn page_view(day: Int, page: Page) -> PageView {
 data Since is http.Query { from: Day = 1 }
 pub data DiaryView is Json { pages: List<PageView> }
 
-fn show_diary(caller: SignedIn<Text>, request: Request, id: Str, since: Since) -> DiaryView {
-  database.read(request, state => own_diary(state, caller.id, id, since.from))
+fn show_diary(caller: SignedIn<Text>, request: Request, id: Str, since: Since) -> Response {
+  reading.reply(request, state => own_diary(state, caller.id, id, since.from))
 }
 
 pub fn own_diary(state: State, grower: Str, id: Str, from: Day) -> DiaryView {
@@ -192,8 +193,8 @@ pub fn own_diary(state: State, grower: Str, id: Str, from: Day) -> DiaryView {
 pub type DaysAhead = Int where 1 <= it <= 7
 data Ahead is http.Query { days: DaysAhead = 1 }
 
-fn show_preview(caller: SignedIn<Text>, request: Request, id: Str, ahead: Ahead) -> DiaryView {
-  database.read(request, state => own_preview(state, caller.id, id, ahead.days))
+fn show_preview(caller: SignedIn<Text>, request: Request, id: Str, ahead: Ahead) -> Response {
+  reading.reply(request, state => own_preview(state, caller.id, id, ahead.days))
 }
 
 // The pages that the diary will get if the grower changes nothing, as a copy of the plant lives

@@ -4,6 +4,7 @@ import format
 import json { Json }
 import server/http { Anyone, Created, Reply, Request, Response, Staff }
 import server/verbs { Verbs }
+import ./reading
 import ./season { Day, DaySeconds, Name, Season }
 import ./state { database, State }
 import ./weather { Weather }
@@ -51,8 +52,8 @@ type PageSize = Int where 1 <= it <= 200
 data Wanted is http.Query { from: Text = "", limit: PageSize = 50 }
 data SeasonsView is Json { seasons: List<SeasonView>, next: Text? }
 
-fn list(_: Anyone, request: Request, wanted: Wanted) -> SeasonsView {
-  database.read(request, state => newest_first(state, wanted))
+fn list(_: Anyone, request: Request, wanted: Wanted) -> Response {
+  reading.reply(request, state => newest_first(state, wanted))
 }
 
 fn newest_first(state: State, wanted: Wanted) -> SeasonsView {
@@ -66,8 +67,8 @@ fn newest_first(state: State, wanted: Wanted) -> SeasonsView {
   SeasonsView { seasons: page.items, next: page.next }
 }
 
-fn show(_: Anyone, request: Request, id: Str) -> SeasonView {
-  database.read(request, state => calendar(state, id))
+fn show(_: Anyone, request: Request, id: Str) -> Response {
+  reading.reply(request, state => calendar(state, id))
 }
 
 pub fn calendar(state: State, id: Str) -> SeasonView {
@@ -76,8 +77,8 @@ pub fn calendar(state: State, id: Str) -> SeasonView {
 
 pub data WeatherView is Json { days: List<DatedWeather> }
 
-fn show_weather(_: Anyone, request: Request, id: Str) -> WeatherView {
-  database.read(request, state => weather_so_far(state, id))
+fn show_weather(_: Anyone, request: Request, id: Str) -> Response {
+  reading.reply(request, state => weather_so_far(state, id))
 }
 
 pub fn weather_so_far(state: State, id: Str) -> WeatherView {

@@ -1,9 +1,9 @@
 // What everyone may see of the contest: the tape measurements as it goes, and the show's results.
 import error
 import json { Json }
-import server/http { Anyone, Request }
-import server/store
+import server/http { Anyone, Request, Response }
 import server/verbs { Verbs }
+import ./reading
 import ./show { Placing }
 import ./spot { Spot }
 import ./state { database, Entry, EntryKey, State }
@@ -13,27 +13,23 @@ pub fn add_routes(edit router: http.Router<Text>) {
   router.read("GET /seasons/:id/results", show_results)
 }
 
-fn entries(state: State, season_id: Str) -> List<(EntryKey, Entry)> {
-  claim every key: EntryKey {
-    if key.1 == season_id and state.entries.row(key) is some(entry) { result.has((key, entry)) }
-  }
-
-  claim every row in result { row.0.1 == season_id and state.entries.row(row.0) == row.1 }
-
-  state.entries.all_with_key(it => it.season, season_id).to_list()
+// A season's plants are read one at a time, since together they're megabytes.
+fn listed_entry(state: State, key: EntryKey) -> Entry {
+  state.entries.get(key) else panic("the index has just listed it")
 }
 
 // `tape_cm` is for their largest unsplit fruit, and is left out if they have none.
 pub data TapeView is Json { grower: Text, plant: Text, tape_cm: Int? }
 pub data TapesView is Json { growers: List<TapeView> }
 
-fn show_tapes(_: Anyone, request: Request, id: Str) -> TapesView {
-  database.read(request, state => tapes(state, id))
+fn show_tapes(_: Anyone, request: Request, id: Str) -> Response {
+  reading.reply(request, state => tapes(state, id))
 }
 
 pub fn tapes(state: State, id: Str) -> TapesView {
   _ = error.found(state.seasons.get(id))
-  growers = entries(state, id).map(((_, entry)) => {
+  growers = state.entry_keys(id).map(key => {
+    entry = listed_entry(state, key)
     tape_cm = entry.plant.tapes().map(tape => tape.tape_cm).max()
     TapeView { grower: entry.grower, plant: entry.name, tape_cm }
   })
@@ -53,8 +49,8 @@ pub data PlacingView is Json {
 pub data UnplacedView is Json { grower: Text, plant: Text }
 pub data ResultsView is Json { placings: List<PlacingView> = [], unplaced: List<UnplacedView> = [] }
 
-fn show_results(_: Anyone, request: Request, id: Str) -> ResultsView {
-  database.read(request, state => results(state, id))
+fn show_results(_: Anyone, request: Request, id: Str) -> Response {
+  reading.reply(request, state => results(state, id))
 }
 
 // Whether this row of the results is that grower's, with their own place, fruit and weight.
@@ -86,7 +82,7 @@ pub fn results(state: State, id: Str) -> ResultsView {
 
   // There's no other row, and the best come first.
   claim if succeeds {
-    result.placings.size + result.unplaced.size == entries(state, id).size
+    result.placings.size + result.unplaced.size == state.entry_keys(id).size
   }
 
   claim if succeeds {
@@ -99,24 +95,27 @@ pub fn results(state: State, id: Str) -> ResultsView {
     fail error.conflict("The weights are secret until show day.", code: "before_show")
   }
 
-  list_results(entries(state, id), state.placings)
+  list_results(state, state.entry_keys(id))
 }
 
-fn list_results(
-  entered: [(EntryKey, Entry)],
-  placings: store.Table<EntryKey, Placing>,
-) -> ResultsView {
-  claim every row in entered { result.has(row.1, placings.row(row.0)) }
+fn list_results(state: State, entered: [EntryKey]) -> ResultsView {
+  claim every key in entered {
+    state.entries.row(key) is some(entry) and result.has(entry, state.placings.row(key))
+  }
+
   claim result.placings.size + result.unplaced.size == entered.size
   claim every at in 1..result.placings.size {
     result.placings[at - 1].place <= result.placings[at].place
   }
 
   var listed = ResultsView {}
-  for done, (key, entry) in entered {
-    invariant every seen in entered[..done] { listed.has(seen.1, placings.row(seen.0)) }
+  for done, key in entered {
+    invariant every seen in entered[..done] {
+      state.entries.row(seen) is some(entry) and listed.has(entry, state.placings.row(seen))
+    }
 
-    if placings.get(key) is some(placing) {
+    entry = listed_entry(state, key)
+    if state.placings.get(key) is some(placing) {
       listed.placings.push(PlacingView {
         place: placing.place,
         grower: entry.grower,
