@@ -168,6 +168,53 @@ test "a restart puts off a long day by an hour at most" with scenarios {
   })
 }
 
+// Returns a season whose days last four seconds, and Ann, just after this day has ended.
+fn just_after(ended: Int) -> (Text, TestClient) {
+  season = open_with_weather(1, `{"name":"Winter","day_seconds":4}`)
+  ann = sow("ann", season)
+  wait(day_ends_at(season) + 4s * (ended - 1) + 50ms - Clock.now())
+  expect today(season) == ended + 1
+  (season, ann)
+}
+
+fn day_ends_at(season: Str) -> Moment {
+  time.parse(anonymous().get(season).text_at("day_ends_at")) else panic("that's a time")
+}
+
+// The trouble has just ended, and this day fell due during it.
+fn expect_time_to_act(grower: TestClient, season: Str, on: Int) {
+  over_at = Clock.now()
+  wait(1s)
+  expect today(season) == on and order(grower, season, on, water_60).status() == 200
+  wait(over_at + 1950ms - Clock.now())
+  expect today(season) == on
+  expect becomes_true(2s, () => today(season) > on)
+  wait(2s)
+  diary = grower.get("{season}/plant/diary")
+  expect on_each_page(diary, "day") == List.filled_by(on + 1, at => at + 1)
+  expect diary.json_at("pages.{on - 1}.events").count("order_done") == 1
+}
+
+test "a day that fell due while the server was paused leaves time to act" with scenarios {
+  with_server(() => {
+    (season, ann) = just_after(1)
+    scenarios.main_host().pause(8s)
+    wait(8s)
+    expect_time_to_act(ann, season, 2)
+  })
+}
+
+test "a day that fell due while nothing could be saved leaves time to act" with scenarios {
+  with_server(() => {
+    (season, ann) = just_after(3)
+    scenarios.set_disk_fault(:full)
+    expect order(ann, season, 4, water_60).status() == 507
+    wait(10s)
+    scenarios.set_disk_fault(:ok)
+    expect_time_to_act(ann, season, 4)
+  })
+}
+
 test "a grower sees their own seedling, and nobody else does" with scenarios {
   with_server(() => {
     season = open_season()
