@@ -1,5 +1,6 @@
 // These tests run the real server on a simulated network, disk and clock.
 import json
+import runtime
 import tasks
 import time
 import server/access_test { Customer }
@@ -212,6 +213,80 @@ test "a day that fell due while nothing could be saved leaves time to act" with 
     wait(10s)
     scenarios.set_disk_fault(:ok)
     expect_time_to_act(ann, season, 4)
+  })
+}
+
+// Each of these keeps a grower from leaving orders. A machine that sleeps finds its clock ahead.
+type Trouble = down | paused | asleep | full_disk | short_memory
+
+fn suffer(trouble: Trouble, length: Duration) {
+  match trouble {
+    :down => kill()
+    :paused => scenarios.main_host().pause(length)
+    :asleep => return scenarios.move_clock(length)
+    :full_disk => scenarios.set_disk_fault(:full)
+    :short_memory => runtime.simulate_memory_shortage(true)
+  }
+
+  wait(length)
+  if trouble is :down { start([]) }
+  scenarios.set_disk_fault(:ok)
+  runtime.simulate_memory_shortage(false)
+}
+
+test "whatever trouble a day falls due in, even twice, it ends half a day after that's over"
+    with scenarios {
+  (first, second) = (each(Trouble.all), each(Trouble.all))
+  with_server(() => {
+    seasons = List.filled_by(2, _ => {
+      open_with_weather(1, `{"name":"Winter","starts_at":"2027-03-01T09:00:05Z","day_seconds":20}`)
+    })
+
+    ann = sow("ann", seasons[0])
+    for (early, late) in [(2500ms, 300ms), (200ms, 3s), (8s, 29s)] {
+      on = today(seasons[0])
+      for trouble in [first, second] {
+        wait(day_ends_at(seasons[0]) - early - Clock.now())
+        suffer(trouble, early + late)
+        wait(1500ms)
+      }
+
+      wait(8s)
+      expect order(ann, seasons[0], on, water_60).status() == 200
+      expect seasons.all(season => today(season) == on)
+      expect becomes_true(3s, () => seasons.all(season => today(season) == on + 1))
+    }
+  })
+}
+
+test "a pause puts off a long day by an hour at most" with scenarios {
+  with_server(() => {
+    season = open_with_weather(1, `{"name":"Winter"}`)
+    suffer(:asleep, day + 1m)
+    wait(59m)
+    expect today(season) == 1
+    wait(2m)
+    expect today(season) == 2
+  })
+}
+
+test "a day isn't put off for trouble that's over before it falls due" with scenarios {
+  trouble = each(Trouble.paused, Trouble.asleep)
+  with_server(() => {
+    season = open_season()
+    suffer(trouble, 50s)
+    wait(11s)
+    expect today(season) == 2
+  })
+}
+
+test "a server that's too busy to keep time still ends every season's days" with scenarios {
+  with_server(() => {
+    seasons = List.filled_by(6, _ => open_with_weather(1, `{"name":"Winter","day_seconds":1}`))
+    scenarios.set_disk_fault(:slow(each(700ms, 1500ms, 3s)))
+    wait(2m)
+    scenarios.set_disk_fault(:ok)
+    expect seasons.all(season => today(season) > 3)
   })
 }
 
