@@ -19,6 +19,8 @@ None.
 10. If I change nothing, each page that I previewed is exactly the page that my diary gets.
 11. Asking for a preview changes nothing.
 12. No readers stop my season's days.
+13. A day that fell due while the server was paused or couldn't save leaves me time to read and to give
+    orders, within the limits in README.md.
 
 ## Other rules
 - A day's orders are carried out in the order given, before that day's growth. They can be changed
@@ -42,6 +44,8 @@ None.
   changed or called off.
 - No day ends until the server has been up for half a day's length, or an hour if that's less. One that
   falls due sooner is put off until then, since a warning that nobody could have read isn't a warning.
+- A machine that sleeps, or a clock that's set forward, counts as a pause. A day that couldn't be worked
+  out, as for lack of memory, counts as one that couldn't be saved.
 - A day never lasts less than half its length, so after an outage a season catches up at double speed,
   and the show can be later than it was announced.
 - Readers are answered one at a time, and one who has waited ten seconds gets 503. While a day is due, a

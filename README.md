@@ -100,6 +100,19 @@ for each job, and `eased` if easing changed the day's water or shade. A mild `ea
 just as easing by hand can. A preview follows your standing orders too, so look at one after you change
 `ease`, or to see which fruit `keep` will take off.
 
+## When the server has trouble
+
+A day that falls due while the server is down, paused or unable to save is put off, so that you can read
+your diary and leave orders. It ends no sooner than half a day's length after the trouble is over, or an
+hour if that's less, and `day_ends_at` says when. The season then catches up at double speed. There are
+limits:
+- A delay of up to two seconds may be ignored.
+- So may trouble that's over before the day falls due. A day that has been put off falls due at its new time.
+- A server that's merely busy still ends its days. If working out and saving one takes over two seconds,
+  that may have been a pause or a disk that hung. So other days that fell due meanwhile are put off, but
+  each only once for that reason. The day that was being saved isn't taken back.
+- A server that's running, but that you can't reach, has no trouble that it knows of.
+
 ## Routes
 
 | Route | Who | What |
@@ -149,7 +162,6 @@ The numbers are those of the rules in NOTES.md. These gaps are common to them al
    forward. No day ends until the server has been up for half a day's length, or an hour if that's
    less. A grower is sent every page from the day that they ask for.
    - That the server notes the right time as it starts is only tested.
-   - Time to read isn't assured: a server that's paused, or that growers can't reach, counts as up.
 4. *Secrets.* Only the code that holds the show can weigh a fruit, and it runs only once the season
    is over. Until then, no reply or refusal under `/seasons/:id` gives away a seed's heft (how heavy or
    light its fruit go) or the weather after the forecast (src/secrets.stet). The list of seasons says no
@@ -167,8 +179,8 @@ The numbers are those of the rules in NOTES.md. These gaps are common to them al
    every grower with their own place and weight, or as unplaced, best first. They're refused until the
    show, and change only when a grower leaves. That the saved places run 1, 2, 2, 4 is only tested.
 6. *Days.* When a day ends, every plant in the season gets one page, with the season's weather for that
-   day, and a plant changes at no other time. A season keeps its calendar and its weather. Growing
-   the plants, weighing them and placing them can't overflow or panic, apart from the store's checks
+   day, and a plant changes at no other time. A season goes a day at a time, never early, and keeps its
+   calendar and its weather. Growing the plants, weighing them and placing them can't overflow or panic, apart from the store's checks
    on itself and its files.
    - That assumes sound data (`State.is_valid`). A new server's is sound, and every route and job keeps
      it so, but data that's read back from the disk is only partly checked.
@@ -196,10 +208,15 @@ The numbers are those of the rules in NOTES.md. These gaps are common to them al
     change what their preview shows (src/foresight.stet).
     - That rests on only the daily job ending a day, which the compiler checks.
 11. *Only a look.* The compiler checks that the preview's route saves nothing.
+12. *Crowds.* The compiler checks that routes read the store only through src/reading.stet, where they
+    take turns. That this leaves enough for the days is only tested.
+13. *Time to act.* Once the server has noticed a pause or a failure to save, a day that fell due meanwhile
+    is put off for half a day's length from then, or an hour if that's less, and no longer.
+    - Noticing the trouble and its end is only tested, in simulation and by test/trouble.py. So is that a
+      busy server still ends its days.
 
-**Checked at every change to the stored data,** which is refused if one fails:
-- A season goes a day at a time, and never early. This one isn't proved.
-- The other rules in src/state_rules.stet, which are proved as well.
+The rules in src/state_rules.stet are proved, and are also checked at every change to the stored data,
+which is refused if one fails.
 
 **Only tested:**
 - That sugar favours the near and the hungry, how sugar turns into size, and that good care wins.
@@ -215,4 +232,4 @@ The numbers are those of the rules in NOTES.md. These gaps are common to them al
   in 256 MB. Orders and diaries are on disk, and take about 300 MB there. A finished season's plants and
   standing orders stay in memory.
 - That its days go on while up to 400 connections read it, or ask and never take their replies, by
-  `slow/many_readers.py tmp/main`. The compiler checks that every route's reads wait their turn.
+  `slow/many_readers.py tmp/main`.

@@ -11,9 +11,10 @@ limits src/main.stet
   only src/daily may use src/show.stet
   // No request can hurry a season, or hold it up.
   only src/daily may use src/season.Season.end_day, src/season.Season.put_off
+  only src/timekeeper may use src/daily.end_or_put_off
   // Readers take turns, so that no crowd can use up the memory that a day needs.
   only src/reading may use saved_state.Database.read, saved_state.read, store.read_state
-  only src/reading, src/daily may use saved_state.Database.state
+  only src/reading, src/timekeeper may use saved_state.Database.state
   // Its numbers can be foretold, and all that this program leaves to chance is secret.
   only deps/otlp may use random.new, random.stream
   nobody may use saved_state.Tx.skip_proof

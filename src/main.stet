@@ -20,6 +20,7 @@ import ./season_routes
 import ./secrets
 import ./show_routes
 import ./state { database, steward_role }
+import ./timekeeper
 
 // No route or job learns a true weight but by holding the show, which needs its season to be over.
 claim never uses scales.Heft.weigh except [daily.hold_show]
@@ -30,7 +31,7 @@ fn add_routes(edit router: http.Router<Text>) {
   plot_routes.add_routes(edit router)
   order_routes.add_routes(edit router)
   show_routes.add_routes(edit router)
-  daily.add_job(edit router)
+  timekeeper.add_job(edit router)
   router.health("/healthz", () => true)
 }
 

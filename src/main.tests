@@ -1,6 +1,5 @@
 // These tests run the real server on a simulated network, disk and clock.
 import json
-import runtime
 import tasks
 import time
 import server/access_test { Customer }
@@ -216,8 +215,9 @@ test "a day that fell due while nothing could be saved leaves time to act" with 
   })
 }
 
-// Each of these keeps a grower from leaving orders. A machine that sleeps finds its clock ahead.
-type Trouble = down | paused | asleep | full_disk | short_memory
+// Each of these keeps a grower from leaving orders. A machine that sleeps finds its clock ahead,
+// and a disk with no room still takes the changes that fit in the store's reserve.
+type Trouble = down | paused | asleep | full_disk | no_room
 
 fn suffer(trouble: Trouble, length: Duration) {
   match trouble {
@@ -225,13 +225,13 @@ fn suffer(trouble: Trouble, length: Duration) {
     :paused => scenarios.main_host().pause(length)
     :asleep => return scenarios.move_clock(length)
     :full_disk => scenarios.set_disk_fault(:full)
-    :short_memory => runtime.simulate_memory_shortage(true)
+    :no_room => scenarios.main_host().edit_disk(disk => disk.free_bytes = 0)
   }
 
   wait(length)
   if trouble is :down { start([]) }
   scenarios.set_disk_fault(:ok)
-  runtime.simulate_memory_shortage(false)
+  scenarios.main_host().edit_disk(disk => disk.free_bytes = 1_000_000_000)
 }
 
 test "whatever trouble a day falls due in, even twice, it ends half a day after that's over"
@@ -255,6 +255,21 @@ test "whatever trouble a day falls due in, even twice, it ends half a day after 
       expect order(ann, seasons[0], on, water_60).status() == 200
       expect seasons.all(season => today(season) == on)
       expect becomes_true(3s, () => seasons.all(season => today(season) == on + 1))
+    }
+  })
+}
+
+test "a day that fell due while the last one's save hung leaves time to act" with scenarios {
+  with_server(() => {
+    (season, ann) = just_after(1)
+    for _ in 0..2 {
+      (on, ends) = (today(season) + 1, day_ends_at(season))
+      wait(ends - 100ms - Clock.now())
+      scenarios.set_disk_fault(:slow(10s))
+      wait(1s)
+      scenarios.set_disk_fault(:ok)
+      wait(ends + 10s - Clock.now())
+      expect_time_to_act(ann, season, on)
     }
   })
 }

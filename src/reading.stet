@@ -33,7 +33,7 @@ pub fn reply<T: Reply + Copy + Owned>(
 }
 
 fn is_a_day_due() -> Bool {
-  database.state().seasons.all_by(it => it.day_ends.index).through(Clock.now()).limit(1).count() > 0
+  database.state().seasons.all_by(it => it.day_ends).through(Clock.now()).limit(1).count() > 0
 }
 
 // Replies that haven't been taken, and callers who are waiting, use memory outside any turn. The

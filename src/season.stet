@@ -52,6 +52,8 @@ pub fn Season.today(self) -> Day? { Day.of(@days_done + 1) }
 
 pub fn Season.is_over(self) -> Bool { @days_done == season_days }
 
+pub fn Season.is_due(self, now: Moment) -> Bool { not @is_over() and now >= @day_ends_at }
+
 // The weather from the first day to the end of the forecast.
 pub fn Season.known_weather(self) -> [Weather] { @weather.first_items(@days_done + forecast_days) }
 
@@ -72,8 +74,8 @@ pub spec fn Season.differs_only_later(self, other: Season) -> Bool {
 // speed, and there's always time to read one day's warning before the next day is worked out.
 fn Season.shortest_day(self) -> Duration { @day_length() / 2 }
 
-// How long the server has to have been up before it ends a day, so that the last page could be
-// read. It's an hour at most, or frequent restarts would stall a season of long days.
+// How long a day waits after a restart, a pause or a failure to save, so that the last page can be
+// read and acted on. It's an hour at most, or frequent restarts would stall a season of long days.
 pub fn Season.reading_time(self) -> Duration {
   claim result == min(Duration.from_seconds(@day_seconds) / 2, 1h)
 

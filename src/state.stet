@@ -11,7 +11,7 @@ import ./show { Placing }
 import ./standing { Standing }
 import ./state_rules
 
-pub data SeasonIndexes { day_ends: store.Due }
+pub data SeasonIndexes { day_ends: store.Index<Moment> }
 
 pub SeasonIndexes is store.Indexes<Text, Season> {
   fn add_keys(edit self, _id: Text, season: Season) {
@@ -53,6 +53,15 @@ pub State is store.Tables
 pub const database = saved_state.Database<State>.new()
 
 pub const steward_role = 1
+
+// The seasons whose day ends by this time, each with when it does, earliest first.
+pub fn State.seasons_due(self, by: Moment) -> List<(Text, Moment)> {
+  @seasons.all_by(it => it.day_ends).through(by).map(row => (row.key(), row.value().day_ends_at))
+}
+
+pub fn State.next_day_end(self, after: Moment) -> Moment? {
+  @seasons.all_by(it => it.day_ends).after(after).limit(1).values().first()?.day_ends_at
+}
 
 pub fn State.entry_keys(self, season_id: Str) -> List<EntryKey> {
   claim every key: EntryKey {

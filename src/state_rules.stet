@@ -23,8 +23,9 @@ pub fn check_seasons(before: State, after: State, edit tx: Tx) {
     (_, none) => false
   })
 
-  // This isn't proved, since it's the job library that waits until a day is due.
-  tx.guard_rule("a season goes a day at a time, and never early", one_day_at_a_time)
+  kept_one_day_at_a_time =
+    tx.keeps_rule("a season goes a day at a time, and never early", one_day_at_a_time)
+  proved require kept_one_day_at_a_time
 
   stays_as_opened = after.seasons.all_changes(before.seasons, (_, was, now) => {
     was is not some(earlier) or now?.is_same_as(earlier) == true
