@@ -68,6 +68,12 @@ class Server:
             self.call("POST", f"{season}/plant", {"name": "Goliath"}, token, 201)
             self.call("PUT", f"{season}/plant/standing", STANDING, token)
 
+    def read_all(self, season, token):
+        """All that a grower can read about a season that has had its show."""
+        routes = ["", "/weather", "/tapes", "/results", "/plant"]
+        routes += [f"/plant/{part}" for part in ("sketch", "diary", "orders", "standing")]
+        return [self.send("GET", season + route, token=token) for route in routes]
+
     def today(self, season):
         """This is 121 once the show has been held."""
         return self.call("GET", season).get("today", 121)
