@@ -18,7 +18,7 @@ None.
 9. With standing orders, my plant grows exactly as if I had given the same jobs, water and shade by hand.
 10. If I change nothing, each page that I previewed is exactly the page that my diary gets.
 11. Asking for a preview changes nothing.
-12. No readers stop my season's days.
+12. Neither readers nor finished seasons stop my season's days.
 13. A day that fell due while the server was paused or couldn't save leaves me time to read and to give
     orders, within the limits in README.md.
 

@@ -10,7 +10,7 @@ time, and your diary says how it went. On show day the heaviest unsplit fruit wi
     STEWARD_NAME=steward STEWARD_PASSWORD='choose a password' tmp/main
 
 It listens on `HOST` and `PORT` (127.0.0.1:8080), and keeps its data in `DATA` (data/). Back that up
-before you upgrade, since an older build refuses data with standing orders, or with diaries on disk.
+before you upgrade, since an older build may refuse what a newer one has saved.
 The steward opens a season. A day lasts a real day unless `day_seconds` says otherwise, so this one
 takes ten minutes:
 
@@ -29,6 +29,16 @@ Then anyone can join, sow a seed and leave orders:
     curl "$plant/preview?days=3" --oauth2-bearer $ann
     curl $plant/diary --oauth2-bearer $ann
     curl $plant/sketch --oauth2-bearer $ann
+
+A running season's plants are in memory, which takes 10 to 15 MB for 1,000 growers. They move to the disk a
+few seconds after the show, where all else about its growers already is. No season is ever removed, so
+this is what still grows with each:
+- In memory, its calendar and weather, which take about 5 KB. Accounts stay in memory too.
+- On disk, its plants, diaries, standing orders and results. That's about 25 MB for 1,000 growers who
+  leave it all to standing orders, and 300 MB for the largest season.
+
+The seasons that an earlier build finished are moved as the server starts. That needs a little room, so if
+they fill over three quarters of `STET_MEMORY`, raise it for that one start.
 
 ## How to grow a giant
 
@@ -208,8 +218,10 @@ The numbers are those of the rules in NOTES.md. These gaps are common to them al
     change what their preview shows (src/foresight.stet).
     - That rests on only the daily job ending a day, which the compiler checks.
 11. *Only a look.* The compiler checks that the preview's route saves nothing.
-12. *Crowds.* The compiler checks that routes read the store only through src/reading.stet, where they
-    take turns. That this leaves enough for the days is only tested.
+12. *Room for the days.* The compiler checks that routes read the store only through src/reading.stet.
+    Moving a finished season's plants to the disk loses none and changes none.
+    - That readers take turns, that the plants do get moved, and that this leaves enough memory and time
+      for the days are only tested.
 13. *Time to act.* Once the server has noticed a pause or a failure to save, a day that fell due meanwhile
     is put off for half a day's length from then, or an hour if that's less, and no longer.
     - Noticing the trouble and its end is only tested, in simulation and by test/trouble.py. So is that a
@@ -229,7 +241,8 @@ which is refused if one fails.
 - That no day, accepted order or standing order is lost in a crash, a power cut or a race with the day's end.
 - The largest season, with 1,000 growers, who each have standing orders and 320 orders every day, and
   take turns to ask for previews, at a day a second, by `slow/full_season.py tmp/main`. It keeps to time
-  in 256 MB. Orders and diaries are on disk, and take about 300 MB there. A finished season's plants and
-  standing orders stay in memory.
+  in 256 MB.
 - That its days go on while up to 400 connections read it, or ask and never take their replies, by
   `slow/many_readers.py tmp/main`.
+- That 20 seasons of 1,000 growers, four at a time, reach their shows in 256 MB, by
+  `slow/many_seasons.py tmp/main`, and that an earlier build's data opens, by `slow/upgrade.py`.

@@ -135,7 +135,8 @@ fn grow_plants(edit state: State, season_id: Str, day: Day, weather: Weather) {
     page_key: DayKey = (key.0, key.1, day)
     var entry = state.entries.get(key) else panic("the index has just listed it")
     orders = state.orders.get(page_key)?.orders else []
-    page = entry.plant.live(day, weather, orders, state.standing_for(key))
+    standing = state.standing.get(key) else Standing {}
+    page = entry.plant.live(day, weather, orders, standing)
     state.diary.insert(page_key, page)
     state.orders.remove(page_key)
     state.entries.put(key, entry)

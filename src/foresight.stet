@@ -28,7 +28,7 @@ pub spec fn has_same_outlook(one: State, other: State, key: EntryKey) -> Bool {
   (a, b) = (one.seasons.row(key.1), other.seasons.row(key.1))
   a?.days_done == b?.days_done
     and a?.known_weather() == b?.known_weather()
-    and one.entries.row(key) == other.entries.row(key)
+    and one.entry_row(key) == other.entry_row(key)
     and has_same_orders(one, other, key, from: 1)
 }
 

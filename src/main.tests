@@ -1032,6 +1032,7 @@ test "a whole season, from sowing to the show" with scenarios {
     wait(1m)
     expect anonymous().get("{season}/results").json_at("placings")
       == "[{results.json_at("placings.1")}]"
+    expect anonymous().get("{season}/tapes").int_at("growers.size") == 2
   })
 }
 

@@ -63,7 +63,7 @@ fn list(caller: SignedIn<Text>, request: Request, id: Str) -> Response {
 }
 
 pub fn waiting(state: State, grower: Str, id: Str) -> WaitingView {
-  claim succeeds == (state.entries.row((grower, id)) is not none)
+  claim succeeds == (state.entry_row((grower, id)) is not none)
 
   // It sends all of the grower's orders, and nobody else's.
   claim if succeeds {
@@ -112,11 +112,11 @@ fn show_standing(caller: SignedIn<Text>, request: Request, id: Str) -> Response 
 }
 
 pub fn own_standing(state: State, grower: Str, id: Str) -> Standing {
-  claim succeeds == (state.entries.row((grower, id)) is not none)
+  claim succeeds == (state.entry_row((grower, id)) is not none)
   claim if succeeds {
     result == (state.standing.row((grower, id)) else Standing {})
   }
 
   _ = own_entry(state, grower, id)
-  state.standing_for((grower, id))
+  state.standing.get((grower, id)) else Standing {}
 }

@@ -14,6 +14,7 @@ import ./scales { Heft }
 import ./season { Day, Name, Season, season_days }
 import ./sketch
 import ./spot { Spot }
+import ./standing { Standing }
 import ./state { database, days_from, Entry, State }
 import ./weather { Weather }
 
@@ -29,7 +30,7 @@ pub fn add_routes(edit router: http.Router<Text>) {
 const plots_per_season = 1_000
 
 pub fn own_entry(state: State, grower: Str, season_id: Str) -> Entry {
-  error.found(state.entries.get((grower, season_id)))
+  error.found(state.entry((grower, season_id)))
 }
 
 pub fn today_or_refuse(season: Season) -> Day {
@@ -169,7 +170,7 @@ fn show_diary(caller: SignedIn<Text>, request: Request, id: Str, since: Since) -
 }
 
 pub fn own_diary(state: State, grower: Str, id: Str, from: Day) -> DiaryView {
-  claim succeeds == (state.entries.row((grower, id)) is not none)
+  claim succeeds == (state.entry_row((grower, id)) is not none)
 
   // It sends all of the grower's own pages from that day on, and no others.
   claim if succeeds {
@@ -219,7 +220,7 @@ pub fn own_preview(state: State, grower: Str, id: Str, days: DaysAhead) -> Diary
   season = error.found(state.seasons.get(id))
   today = today_or_refuse(season)
   weather = season.known_weather()
-  standing = state.standing_for((grower, id))
+  standing = state.standing.get((grower, id)) else Standing {}
   var pages = List<PageView>()
   for day in today..min(today + days, weather.size + 1) {
     invariant pages.size == day - today

@@ -8,7 +8,7 @@ import ./season { Day, Name }
 import ./season_routes
 import ./show_routes
 import ./standing { Standing }
-import ./state { State }
+import ./state { EntryKey, State }
 
 // Two worlds that may have any hefts at all, and any weather after each season's forecast.
 spec fn differ_only_in_secrets(one: State, other: State) -> Bool {
@@ -51,19 +51,40 @@ pub fn weather(edit one: State, edit other: State, id: Str) -> ProofOnly<Bool> f
   same(edit one, edit other, state => season_routes.weather_so_far(state, id))
 }
 
-pub fn tapes(edit one: State, edit other: State, id: Str) -> ProofOnly<Bool> fails nothing {
+// The tapes and the results are made from a season's entrants alone, who are the same in both.
+proof fn have_the_same_entrants(one: State, other: State, id: Str) {
+  require differ_only_in_secrets(one, other)
+  claim identical(
+    show_routes.entrant_rows(one, one.entered(id)),
+    show_routes.entrant_rows(other, other.entered(id)),
+  )
+
+  prove identical(one.shelf, other.shelf) and identical(one.entries, other.entries)
+  prove one.is_over(id) == other.is_over(id)
+  prove identical(one.entered(id), other.entered(id))
+  prove identical(one.placings, other.placings)
+  prove every key: EntryKey { identical(one.entry_row(key), other.entry_row(key)) }
+}
+
+pub fn tapes(one: State, other: State, id: Str) -> ProofOnly<Bool> fails nothing {
   proved require differ_only_in_secrets(one, other)
   claim result
 
-  same(edit one, edit other, state => show_routes.tapes(state, id))
+  proof have_the_same_entrants(one, other, id)
+  first = outcome(() => show_routes.tapes(one, id))
+  second = outcome(() => show_routes.tapes(other, id))
+  proof_only(identical(first, second))
 }
 
 // The results come from the placings, which there are none of until the show.
-pub fn results(edit one: State, edit other: State, id: Str) -> ProofOnly<Bool> fails nothing {
+pub fn results(one: State, other: State, id: Str) -> ProofOnly<Bool> fails nothing {
   proved require differ_only_in_secrets(one, other)
   claim result
 
-  same(edit one, edit other, state => show_routes.results(state, id))
+  proof have_the_same_entrants(one, other, id)
+  first = outcome(() => show_routes.results(one, id))
+  second = outcome(() => show_routes.results(other, id))
+  proof_only(identical(first, second))
 }
 
 pub fn plant(edit one: State, edit other: State, grower: Str, id: Str) -> ProofOnly<Bool>

@@ -28,6 +28,12 @@ pub type EntryKey = (Text, Text)
 // The same, and then a day.
 pub type DayKey = (Text, Text, Int)
 
+// A season's id, and then a member's. A proof can list a season's rows on disk only by their keys.
+pub type ShelfKey = (Text, Text)
+
+// This also turns it back.
+pub fn shelf_key(key: EntryKey) -> ShelfKey { (key.1, key.0) }
+
 // The orders that are waiting for one day.
 pub data OrderSheet { orders: Orders }
 
@@ -37,15 +43,17 @@ pub EntryIndexes is store.Indexes<EntryKey, Entry> {
   fn add_keys(edit self, key: EntryKey, _entry: Entry) { @season.add(key.1) }
 }
 
-// What grows with the days is on disk. If it filled the memory, no day could be saved.
+// What grows with the days or with the seasons' growers is on disk. If it filled the memory, no day
+// could be saved. A plant is in `entries` until just after its show, and from then on in `shelf`.
 pub type State {
   pub seasons: store.Table<Text, Season, store.InMemory, SeasonIndexes> = store.Table(),
   pub entries: store.Table<EntryKey, Entry, store.InMemory, EntryIndexes> = store.Table(),
+  pub shelf: store.Table<ShelfKey, Entry, store.OnDisk> = store.Table(),
   pub orders: store.Table<DayKey, OrderSheet, store.OnDisk> = store.Table(),
-  pub standing: store.Table<EntryKey, Standing> = store.Table(),
+  pub standing: store.Table<EntryKey, Standing, store.OnDisk> = store.Table(),
   pub diary: store.Table<DayKey, Page, store.OnDisk> = store.Table(),
-  pub hefts: store.Table<EntryKey, Heft> = store.Table(),
-  pub placings: store.Table<EntryKey, Placing> = store.Table(),
+  pub hefts: store.Table<EntryKey, Heft, store.OnDisk> = store.Table(),
+  pub placings: store.Table<EntryKey, Placing, store.OnDisk> = store.Table(),
 }
 
 pub State is store.Tables
@@ -63,6 +71,58 @@ pub fn State.next_day_end(self, after: Moment) -> Moment? {
   @seasons.all_by(it => it.day_ends).after(after).limit(1).values().first()?.day_ends_at
 }
 
+pub fn State.is_over(self, season_id: Str) -> Bool { @seasons.get(season_id)?.is_over() == true }
+
+// A grower's plant, wherever it's kept.
+pub spec fn State.entry_row(self, key: EntryKey) -> Entry? {
+  if @entries.row(key) is none and @is_over(key.1) {
+    @shelf.row(shelf_key(key))
+  } else {
+    @entries.row(key)
+  }
+}
+
+pub fn State.entry(self, key: EntryKey) -> Entry? {
+  claim result == @entry_row(key)
+
+  @entries.get(key) else if @is_over(key.1) { @shelf.get(shelf_key(key)) } else { none }
+}
+
+// The keys of all of a season's plants, wherever they're kept.
+pub fn State.all_entered(self, season_id: Str) -> List<EntryKey> {
+  claim every key: EntryKey {
+    result.has(key) == (key.1 == season_id and @entry_row(key) is not none)
+  }
+
+  claim result.all_distinct(key => key)
+
+  // This says just what it returns, so that secrets.stet can compare two calls.
+  claim identical(result, @entered(season_id))
+
+  in_memory = @entry_keys(season_id)
+  if not @is_over(season_id) { return in_memory }
+  keys = @shelf.all().under(season_id).keys()
+  proof same_members_sorted(keys, @shelved_keys(season_id), (a, b) => a < b)
+  shelved = keys.map(shelf_key)
+  prove every key: EntryKey {
+    shelved.has(key) == (key.1 == season_id and @shelf.row(shelf_key(key)) is not none)
+  }
+
+  unseen = shelved.filter(key => not @entries.has(key))
+  prove identical(unseen, shelved.filter(key => @entries.row(key) is none))
+  in_memory + unseen
+}
+
+pub spec fn State.entered(self, season_id: Str) -> List<EntryKey> {
+  shelved = if @is_over(season_id) { @shelved_keys(season_id).map(shelf_key) } else { [] }
+  @entry_keys(season_id) + shelved.filter(key => @entries.row(key) is none)
+}
+
+spec fn State.shelved_keys(self, season_id: Str) -> List<ShelfKey> {
+  @shelf.entries().map(row => row.0).filter(key => key.0 == season_id)
+}
+
+// The keys of those that haven't been shelved, which until the show is all of them.
 pub fn State.entry_keys(self, season_id: Str) -> List<EntryKey> {
   claim every key: EntryKey {
     result.has(key) == (key.1 == season_id and @entries.row(key) is not none)
@@ -97,7 +157,9 @@ pub fn days_from<V: store.Row + Equal + Copy + Owned + store.DiskRow>(
 
 pub spec fn State.orders_for(self, key: DayKey) -> [Order] { @orders.row(key)?.orders else [] }
 
-pub fn State.standing_for(self, key: EntryKey) -> Standing { @standing.get(key) else Standing {} }
+pub spec fn State.standing_for(self, key: EntryKey) -> Standing {
+  @standing.row(key) else Standing {}
+}
 
 // What every change keeps true of the stored data, so that the next day can always be worked out.
 pub spec fn State.is_valid(self) -> Bool {
@@ -107,8 +169,12 @@ pub spec fn State.is_valid(self) -> Bool {
 }
 
 // A plant has a season and a heft, is within the bounds for its days, has a warning on its last
-// page for any strain, and isn't placed before the show.
+// page for any strain, and isn't placed or shelved before the show.
 spec fn State.is_valid_plot(self, key: EntryKey) -> Bool {
+  if @shelf.row(shelf_key(key)) is not none {
+    return @is_over(key.1) and @entries.row(key) is none and @hefts.row(key) is not none
+  }
+
   entry = @entries.row(key) else return @hefts.row(key) is none and @placings.row(key) is none
   season = @seasons.row(key.1) else return false
   vine = entry.plant.vine
@@ -125,7 +191,18 @@ pub proof fn a_new_server_is_valid() { claim State {}.is_valid() }
 // Deletes what a grower leaves behind. The library calls it as that member.
 pub fn State.remove_member(edit self, edit tx: Tx, _member_id: Str) {
   // A new table won't compile until it's listed here.
-  State { seasons: _, entries: _, orders: _, standing: _, diary: _, hefts: _, placings: _ } = self
+  State {
+    seasons: _,
+    entries: _,
+    shelf: _,
+    orders: _,
+    standing: _,
+    diary: _,
+    hefts: _,
+    placings: _,
+  } = self
+
+  @clear_shelf(tx.user_id)
   _ = @entries.remove_range(:under(tx.user_id))
   _ = @orders.remove_range(:under(tx.user_id))
   _ = @standing.remove_range(:under(tx.user_id))
@@ -134,16 +211,47 @@ pub fn State.remove_member(edit self, edit tx: Tx, _member_id: Str) {
   _ = @placings.remove_range(:under(tx.user_id))
 }
 
+fn State.clear_shelf(edit self, grower: Str) {
+  claim identical(self, State { ..old self, shelf: @shelf })
+  claim every key: ShelfKey {
+    @shelf.row(key)
+      == if key.1 == grower and @seasons.row(key.0) is not none {
+        none
+      } else {
+        (old self).shelf.row(key)
+      }
+  }
+
+  ids = @seasons.keys_in(:all)
+  for done, id in ids {
+    invariant every key: ShelfKey {
+      @shelf.row(key)
+        == if key.1 == grower and ids[..done].has(key.0) { none } else { (old self).shelf.row(key) }
+    }
+
+    @shelf.remove((id, grower))
+  }
+}
+
 pub State is saved_state.Stored {
   keeps_members = true
 
   fn rules(before: State, after: State, edit tx: Tx) {
     // A new table won't compile until it's listed here.
-    State { seasons: _, entries: _, orders: _, standing: _, diary: _, hefts: _, placings: _ } =
-      after
+    State {
+      seasons: _,
+      entries: _,
+      shelf: _,
+      orders: _,
+      standing: _,
+      diary: _,
+      hefts: _,
+      placings: _,
+    } = after
 
     state_rules.check_seasons(before, after, edit tx)
     state_rules.check_plants(before, after, edit tx)
+    state_rules.check_shelf(before, after, edit tx)
     state_rules.check_orders(before, after, edit tx)
     state_rules.check_diary(before, after, edit tx)
     state_rules.check_show(before, after, edit tx)

@@ -3,7 +3,7 @@
 import server/saved_state { Tx }
 import ./season { Day, season_days }
 import ./spot { Spot }
-import ./state { Entry, State, steward_role }
+import ./state { Entry, shelf_key, State, steward_role }
 
 pub fn check_seasons(before: State, after: State, edit tx: Tx) {
   opened_by_steward = after.seasons.all_changes(before.seasons, (_, was, _) => {
@@ -62,8 +62,9 @@ pub fn check_seasons(before: State, after: State, edit tx: Tx) {
 fn days_done(state: State, season_id: Str) -> Int { state.seasons.get(season_id)?.days_done else 0 }
 
 pub fn check_plants(before: State, after: State, edit tx: Tx) {
-  only_own_plant = after.entries.all_changes(before.entries, ((grower, _), was, now) => {
-    grower == tx.user_id or (was is not none and now is not none)
+  only_own_plant = after.entries.all_changes(before.entries, (key, was, now) => {
+    key.0 == tx.user_id
+      or (was is not none and (now is not none or after.shelf.has(shelf_key(key))))
   })
 
   kept_only_own_plant = tx.keeps_rule("only its grower sows or removes a plant", only_own_plant)
@@ -98,6 +99,20 @@ fn split_spots(entry: Entry?) -> List<Spot> {
   joints.filter_map(joint => if joint.fruit?.fate is some(:split(_)) { joint.spot } else { none })
 }
 
+pub fn check_shelf(before: State, after: State, edit tx: Tx) {
+  shelved_as_shown = after.shelf.all_changes(before.shelf, ((id, grower), was, now) => {
+    if now is none { return grower == tx.user_id }
+    was is none
+      and before.is_over(id)
+      and now == before.entries.get((grower, id))
+      and not after.entries.has((grower, id))
+  })
+
+  kept_shelved_as_shown =
+    tx.keeps_rule("a plant is shelved as it was shown, until its grower leaves", shelved_as_shown)
+  proved require kept_shelved_as_shown
+}
+
 pub fn check_orders(before: State, after: State, edit tx: Tx) {
   // The daily job clears the orders of the day that it has ended.
   only_own_orders = after.orders.all_changes(before.orders, ((grower, id, day), _, now) => {
@@ -124,7 +139,7 @@ pub fn check_orders(before: State, after: State, edit tx: Tx) {
 
 pub fn check_diary(before: State, after: State, edit tx: Tx) {
   never_rewritten = after.diary.all_changes(before.diary, ((grower, id, _), was, now) => {
-    was is none or (now is none and grower == tx.user_id and not after.entries.has((grower, id)))
+    was is none or (now is none and grower == tx.user_id and after.entry((grower, id)) is none)
   })
 
   kept_never_rewritten = tx.keeps_rule("a diary is never rewritten", never_rewritten)
@@ -143,7 +158,7 @@ pub fn check_diary(before: State, after: State, edit tx: Tx) {
 
 pub fn check_show(before: State, after: State, edit tx: Tx) {
   heft_is_fixed = after.hefts.all_changes(before.hefts, (key, _, _) => {
-    before.entries.has(key) != after.entries.has(key)
+    (before.entry(key) is none) != (after.entry(key) is none)
   })
 
   tx.guard_rule("a seed's heft is fixed when it's sown", heft_is_fixed)
@@ -153,7 +168,7 @@ pub fn check_show(before: State, after: State, edit tx: Tx) {
 
   results_are_final = after.placings.all_changes(before.placings, ((grower, id), _, now) => {
     if now is none {
-      return grower == tx.user_id and not after.entries.has((grower, id))
+      return grower == tx.user_id and after.entry((grower, id)) is none
     }
 
     days_done(before, id) < season_days and days_done(after, id) == season_days

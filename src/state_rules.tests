@@ -6,7 +6,9 @@ import ./luck { known_season }
 import ./plant { Plant }
 import ./scales { Heft }
 import ./season { Season }
+import ./shelving
 import ./show { Exhibit, Placing }
+import ./show_routes
 import ./standing { Standing }
 import ./state { OrderSheet }
 
@@ -233,19 +235,63 @@ test "results are written on show day, and never changed" {
   expect broken_rule(before, "ann", state => state.placings.remove(("ann", "s"))) == rule
 }
 
+fn shelve(edit state: State) {
+  while shelving.shelve_some(edit state, "s") {}
+}
+
+test "a plant is shelved as it was shown, until its grower leaves" {
+  rule = "a plant is shelved as it was shown, until its grower leaves"
+  var before = with_ann()
+  seedling = before.entries.get(("ann", "s")) else panic("it was sown")
+  expect broken_rule(before, "", state => {
+    state.entries.remove(("ann", "s"))
+    state.shelf.put(("s", "ann"), seedling)
+  }) == rule
+
+  for _ in 0..season_days { end_day(edit before) }
+  expect broken_rule(before, "", state => shelve(edit state)) == ""
+  expect broken_rule(before, "", state => {
+    shelve(edit state)
+    state.shelf.put(("s", "ann"), seedling)
+  }) == rule
+
+  shelve(edit before)
+  expect broken_rule(before, "ann", state => state.shelf.put(("s", "ann"), seedling)) == rule
+  expect broken_rule(before, "bo", state => state.shelf.remove(("s", "ann"))) == rule
+  expect broken_rule(before, "ann", state => state.diary.remove(("ann", "s", 1)))
+    == "a diary is never rewritten"
+  expect broken_rule(before, "ann", state => state.placings.remove(("ann", "s")))
+    == "results are written on show day, and never changed"
+}
+
+test "a season that's partly shelved has the same tapes and results" {
+  var state = with_season()
+  for _ in 0..season_days - 30 { end_day(edit state) }
+  for number in 0..130 { sow(edit state, "grower{number}") }
+  for _ in 0..30 { end_day(edit state) }
+  shown = (show_routes.tapes(state, "s"), show_routes.results(state, "s"))
+  expect shown.0.growers.size == 130
+  for left in [30, 0] {
+    expect shelving.shelve_some(edit state, "s") and state.entries.size() == left
+    expect (show_routes.tapes(state, "s"), show_routes.results(state, "s")) == shown
+  }
+}
+
 test "a grower who leaves takes all of their rows, and nobody else's" {
   var before = with_ann(), tx = saved_state.fake_tx("ann", Moment.epoch())
   sow(edit before, "bo")
   for grower in ["ann", "bo"] { leave_standing(edit before, grower) }
   for _ in 0..season_days { end_day(edit before) }
+  if each(false, true) { shelve(edit before) }
   order_water(edit before, 121)
   var after = copy before
   after.remove_member(edit tx, "ann")
   saved_state.run_rules(before, after, edit tx)
   expect tx.broken_rule is none and after.orders.size() == 0 and after.diary.size() == season_days
-  expect [after.entries.all().keys(), after.hefts.all().keys(), after.placings.all().keys()].all(
+  expect [after.all_entered("s"), after.hefts.all().keys(), after.placings.all().keys()].all(
     keys => keys == [("bo", "s")]
   )
 
+  expect after.entries.size() + after.shelf.size() == 1
   expect after.standing.all().keys() == [("bo", "s")]
 }
