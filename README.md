@@ -33,7 +33,8 @@ Then anyone can join, sow a seed and leave orders:
 A running season's plants are in memory, which takes 10 to 15 MB for 1,000 growers. They move to the disk a
 few seconds after the show, where all else about its growers already is. No season is ever removed, so
 this is what still grows with each:
-- In memory, its calendar and weather, which take about 5 KB. Accounts stay in memory too.
+- In memory, its calendar and weather, which take under 10 KB, and the store's index of its files, which
+  it keeps to about a sixth of the memory. Accounts stay in memory too.
 - On disk, its plants, diaries, standing orders and results. That's about 25 MB for 1,000 growers who
   leave it all to standing orders, and 300 MB for the largest season.
 
@@ -190,8 +191,8 @@ The numbers are those of the rules in NOTES.md. These gaps are common to them al
    show, and change only when a grower leaves. That the saved places run 1, 2, 2, 4 is only tested.
 6. *Days.* When a day ends, every plant in the season gets one page, with the season's weather for that
    day, and a plant changes at no other time. A season goes a day at a time, never early, and keeps its
-   calendar and its weather. Growing the plants, weighing them and placing them can't overflow or panic, apart from the store's checks
-   on itself and its files.
+   calendar and its weather. Growing the plants, weighing them and placing them can't overflow or panic,
+   apart from the store's checks on itself and its files.
    - That assumes sound data (`State.is_valid`). A new server's is sound, and every route and job keeps
      it so, but data that's read back from the disk is only partly checked.
    - Looking up the season, and finding and saving the show's rows, aren't proved never to panic. It
@@ -218,12 +219,13 @@ The numbers are those of the rules in NOTES.md. These gaps are common to them al
     change what their preview shows (src/foresight.stet).
     - That rests on only the daily job ending a day, which the compiler checks.
 11. *Only a look.* The compiler checks that the preview's route saves nothing.
-12. *Room for the days.* The compiler checks that routes read the store only through src/reading.stet.
-    Moving a finished season's plants to the disk loses none and changes none.
+12. *Room for the days.* The compiler checks that a route which only reads does so through
+    src/reading.stet. Moving a finished season's plants to the disk loses none and changes none.
     - That readers take turns, that the plants do get moved, and that this leaves enough memory and time
       for the days are only tested.
 13. *Time to act.* Once the server has noticed a pause or a failure to save, a day that fell due meanwhile
-    is put off for half a day's length from then, or an hour if that's less, and no longer.
+    is put off for half a day's length from then, or an hour if that's less. A day that's due ends if no
+    restart or trouble is that recent.
     - Noticing the trouble and its end is only tested, in simulation and by test/trouble.py. So is that a
       busy server still ends its days.
 
@@ -242,7 +244,7 @@ which is refused if one fails.
 - The largest season, with 1,000 growers, who each have standing orders and 320 orders every day, and
   take turns to ask for previews, at a day a second, by `slow/full_season.py tmp/main`. It keeps to time
   in 256 MB.
-- That its days go on while up to 400 connections read it, or ask and never take their replies, by
-  `slow/many_readers.py tmp/main`.
+- That its days go on while up to 400 connections read it, or 60 ask and never take their replies, by
+  `slow/many_readers.py tmp/main`. Thousands of connections can still slow it, by keeping the cores busy.
 - That 20 seasons of 1,000 growers, four at a time, reach their shows in 256 MB, by
   `slow/many_seasons.py tmp/main`, and that an earlier build's data opens, by `slow/upgrade.py`.

@@ -52,6 +52,7 @@ pub fn weather(edit one: State, edit other: State, id: Str) -> ProofOnly<Bool> f
 }
 
 // The tapes and the results are made from a season's entrants alone, who are the same in both.
+// Their proofs make the two calls themselves, since they aren't found through `same`.
 proof fn have_the_same_entrants(one: State, other: State, id: Str) {
   require differ_only_in_secrets(one, other)
   claim identical(
