@@ -78,10 +78,20 @@ class Server:
         """This is 121 once the show has been held."""
         return self.call("GET", season).get("today", 121)
 
-    def wait_for_day(self, season, day, patience=30):
+    def today_in_crowd(self, season):
+        """Like anyone else in a crowd, this may get 503, and then asks again."""
+        deadline = time.monotonic() + 30
+        while True:
+            with contextlib.closing(self.connect()) as connection:
+                status, text = exchange(connection, "GET", season, None, None)
+            if status == 200:
+                return json.loads(text)["today"]
+            assert status == 503 and time.monotonic() < deadline, (status, text)
+
+    def wait_for_day(self, season, day, patience=30, ask=today):
         """Fails if the season stays on any earlier day for `patience` seconds."""
         seen, since = 0, 0
-        while (today := self.today(season)) < day:
+        while (today := ask(self, season)) < day:
             if today > seen:
                 seen, since = today, time.monotonic()
             assert time.monotonic() < since + patience, f"the season is stuck on day {today}"

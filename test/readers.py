@@ -25,8 +25,7 @@ with Server(os.environ["PROGRAM"], "data", memory="64M") as server:
     server.wait_for_day(season, first + 25)
 
     def see_days_go_on():
-        server.connections.clear()  # A full server closes a connection that's idle.
-        server.wait_for_day(season, server.today(season) + 3, patience=10)
+        server.wait_for_day(season, server.today_in_crowd(season) + 3, patience=10, ask=Server.today_in_crowd)
 
     for route, token in [("/tapes", None), ("/plant/diary", tokens[0])]:
         with server.readers(season + route, token, connections=100):
