@@ -1,5 +1,6 @@
 """What the scripts here and in slow/ share: the built server, its callers and the largest season."""
 import collections, contextlib, datetime, http.client, json, os, socket, subprocess, threading, time
+from concurrent.futures import ThreadPoolExecutor
 
 PLOTS, MOST_ORDERS, PASSWORD = 1000, 320, "a long password"
 SPOTS = [f"m{main}" + (f"s{side}" if side else "") for main in range(1, 16) for side in range(5)]
@@ -13,6 +14,10 @@ def free_port():
     with socket.socket() as probe:
         probe.bind(("127.0.0.1", 0))
         return probe.getsockname()[1]
+
+
+class TooLate(Exception):
+    """The season has run ahead of the script that was preparing it."""
 
 
 class Server:
@@ -39,10 +44,14 @@ class Server:
     def connect(self, source="127.0.0.1"):
         return http.client.HTTPConnection("127.0.0.1", self.port, 60, (source, 0))
 
+    def own_connection(self, source="127.0.0.1"):
+        key = threading.get_ident(), source
+        if key not in self.connections:
+            self.connections[key] = self.connect(source)
+        return self.connections[key]
+
     def send(self, method, path, body=None, token=None, status=200, source="127.0.0.1"):
-        if source not in self.connections:
-            self.connections[source] = self.connect(source)
-        got, text = exchange(self.connections[source], method, path, body, token)
+        got, text = exchange(self.own_connection(source), method, path, body, token)
         assert got == status, (method, path, got, text[:200])
         return text
 
@@ -63,10 +72,31 @@ class Server:
             new["starts_at"] = (now + datetime.timedelta(seconds=starts_in)).isoformat()
         return "/seasons/" + self.call("POST", "/seasons", new, steward, 201)["id"]
 
-    def sow(self, season, tokens):
-        for token in tokens:
+    def side_by_side(self, tokens, work):
+        """Calls `work(token)` for 20 growers at a time. They share their saves, so a slow disk holds them
+        up much less than if they took turns."""
+        with ThreadPoolExecutor(20) as pool:
+            list(pool.map(work, tokens))
+        while self.connections:
+            self.connections.popitem()[1].close()
+
+    def sow(self, season, tokens, standing=STANDING):
+        def sow_one(token):
             self.call("POST", f"{season}/plant", {"name": "Goliath"}, token, 201)
-            self.call("PUT", f"{season}/plant/standing", STANDING, token)
+            if standing:
+                self.call("PUT", f"{season}/plant/standing", standing, token)
+
+        self.side_by_side(tokens, sow_one)
+
+    def leave_sheets(self, season, day, sheet, tokens):
+        def leave_one(token):
+            path = f"{season}/plant/orders/{day}"
+            status, text = exchange(self.own_connection(), "PUT", path, sheet, token)
+            if status == 409 and self.today(season) > day:
+                raise TooLate(path)
+            assert status == 200, (path, status, text[:200])
+
+        self.side_by_side(tokens, leave_one)
 
     def read_all(self, season, token):
         """All that a grower can read about a season that has had its show."""
@@ -146,6 +176,26 @@ def exchange(connection, method, path, body, token):
     return reply.status, reply.read()
 
 
+@contextlib.contextmanager
+def prepared_season(growers, prepare):
+    """Gives a server with 64 MB, a season on it that has begun, and its growers' tokens, once
+    `prepare(server, season, tokens)` has left their orders.
+
+    The days don't wait for that. So on a machine that's too slow, it starts over with more notice."""
+    for notice in (0, 30, 150):
+        with Server(os.environ["PROGRAM"], f"data{notice}", memory="64M") as server:
+            tokens = [server.join(number) for number in range(growers)]
+            season = server.open_season(starts_in=notice)
+            try:
+                prepare(server, season, tokens)
+            except TooLate:
+                continue
+            server.wait_for_day(season, 2, patience=notice + 30)
+            yield server, season, tokens
+            return
+    raise TooLate("even with the most notice")
+
+
 def full_sheet(day, cuts):
     if day == 70:
         orders = [{"do": "cut" if cuts else "pinch", "at": spot} for spot in SPOTS]
@@ -164,8 +214,8 @@ def open_largest_season(server, tokens):
     season = server.open_season(starts_in=180)
     opened = server.call("GET", season)
     server.sow(season, tokens)
+    cutters = [token for number, token in enumerate(tokens) if number % 10 > 0]
     for day in range(1, 121):
-        sheets = full_sheet(day, cuts=False), full_sheet(day, cuts=True)
-        for number, token in enumerate(tokens):
-            server.send("PUT", f"{season}/plant/orders/{day}", sheets[number % 10 > 0], token)
+        server.leave_sheets(season, day, full_sheet(day, cuts=False), tokens[::10])
+        server.leave_sheets(season, day, full_sheet(day, cuts=True), cutters)
     return season, opened

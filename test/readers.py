@@ -3,26 +3,29 @@
 
 slow/many_readers.py does the same with the largest season.
 """
-import contextlib, os
-from harness import Server, full_sheet
+import contextlib
+from harness import Server, TooLate, full_sheet, prepared_season
 
-GROWERS, LAST_DAY = 400, 60
+# The first grower's diary is a megabyte long by HEAVY_DAY, and from then on everyone has full sheets.
+GROWERS, FIRST_DAY, HEAVY_DAY, LAST_DAY = 400, 3, 28, 60
 
 # The other routes that read the data, but for the results, which are refused until the show.
 OTHERS = ["", "/weather", "/plant", "/plant/sketch", "/plant/standing", "/plant/orders", "/plant/preview?days=3"]
 
-with Server(os.environ["PROGRAM"], "data", memory="64M") as server:
-    tokens = [server.join(number) for number in range(GROWERS)]
-    season = server.open_season()
-    server.sow(season, tokens)
 
-    # The first grower's diary is soon a megabyte long, and from then on the days are heavy too.
-    first = server.today(season) + 2
-    for day in range(first, LAST_DAY):
-        sheet = full_sheet(day, cuts=False)
-        for token in tokens if day >= first + 25 else tokens[:1]:
-            server.send("PUT", f"{season}/plant/orders/{day}", sheet, token)
-    server.wait_for_day(season, first + 25)
+def prepare(server, season, tokens):
+    server.sow(season, tokens[:1])
+    for day in range(FIRST_DAY, HEAVY_DAY):
+        server.leave_sheets(season, day, full_sheet(day, cuts=False), tokens[:1])
+    server.sow(season, tokens[1:])
+    for day in range(HEAVY_DAY, LAST_DAY):
+        server.leave_sheets(season, day, full_sheet(day, cuts=False), tokens)
+    if server.today(season) > HEAVY_DAY:
+        raise TooLate("the crowds would miss some of the heavy days")
+
+
+with prepared_season(GROWERS, prepare) as (server, season, tokens):
+    server.wait_for_day(season, HEAVY_DAY)
 
     def see_days_go_on():
         server.wait_for_day(season, server.today_in_crowd(season) + 3, patience=10, ask=Server.today_in_crowd)
