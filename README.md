@@ -41,6 +41,12 @@ this is what still grows with each:
 The seasons that an earlier build finished are moved as the server starts. That needs a little room, so if
 they fill over three quarters of `STET_MEMORY`, raise it for that one start.
 
+The server keeps 3 connections open for each MB of its memory, and closes idle or slow ones beyond that.
+Once large replies that haven't been taken fill a 32nd of its memory, the next gets 503.
+
+The only steward may delete their account. Nobody can then open a season until you name another, under a
+new name.
+
 ## How to grow a giant
 
 The main vine runs from the crown, `m0`, to `m15`. Each joint after the crown has a side vine, such
@@ -58,6 +64,9 @@ as `m7s1` to `m7s4`, and every joint has a leaf. Flowers come at `m6`, `m9`, `m1
 
 Each day a leaf makes sugar from light, warmth and water, and pays its own upkeep. The rest goes to
 the roots, tips and fruit, and most to those that are near and hungry. What nobody wants is stored.
+
+A day's orders are carried out in the order given, before that day's growth. You can change them until
+the day ends. One that can't be done is skipped, and the diary says why.
 
 | Order | What it does |
 |-|-|
@@ -80,6 +89,9 @@ Left alone, a plant gives about 100 kg. With one fruit, a buried main vine and a
 can pass 1,000 kg, which tapes at about 420 cm. The tape is only a guide: each seed secretly goes up
 to 5% heavy or light.
 
+At the show, your heaviest unsplit fruit is entered for you. Weights are to the gram, and equal ones
+share a place, as in 1, 2, 2, 4. If you have no unsplit fruit, you're listed as unplaced.
+
 To see what your orders will do while you can still change them, ask for `plant/preview?days=3`. It
 shows the pages that your diary will get if you change nothing, starting with today's, so you can tell
 whether you've eased enough to save a strained fruit. It's only a look, so try some orders and ask again.
@@ -94,8 +106,8 @@ the show. In 20,000 simulated seasons it never lost the fruit, which taped at 39
       '{"keep":["m9"],"pinch":true,"bury":true,"soil_percent":75,
         "ease":{"strain":50,"litres":0,"percent":80}}'
 
-Each morning your sheet for the day is carried out first, and then these, in this order. All five are
-optional.
+Each morning your sheet for the day is carried out first, and then these, in this order, before the
+plant grows. All five are optional.
 
 | Standing order | What it does |
 |-|-|
@@ -106,7 +118,7 @@ optional.
 | `soil_percent` | In place of your daily watering, gives the fewest litres that leave the soil this wet (0 to 100), or 100 if no amount would. The limit from `ease` still holds. |
 
 A `water` or `shade` order on a sheet decides that for its day. Your own two settings stay as the
-plant's `care`, and a diary page's `care` is what it really got. The diary has a `standing_order` event
+plant's `care`, and are used whenever no standing order applies. A diary page's `care` is what it really got. The diary has a `standing_order` event
 for each job, and `eased` if easing changed the day's water or shade. A mild `ease` can speed a fruit up,
 just as easing by hand can. A preview follows your standing orders too, so look at one after you change
 `ease`, or to see which fruit `keep` will take off.
@@ -115,10 +127,14 @@ just as easing by hand can. A preview follows your standing orders too, so look 
 
 A day that falls due while the server is down, paused or unable to save is put off, so that you can read
 your diary and leave orders. It ends no sooner than half a day's length after the trouble is over, or an
-hour if that's less, and `day_ends_at` says when. The season then catches up at double speed. There are
-limits:
+hour if that's less, and `day_ends_at` says when. No day at all ends that soon after a restart. A machine
+that sleeps, or a clock that's set forward, counts as a pause. A day that couldn't be worked out, as for
+lack of memory, counts as one that couldn't be saved.
+
+A day never lasts less than half its length, so the season then catches up at double speed, and the show
+can be later than it was announced. There are limits:
 - A delay of up to two seconds may be ignored.
-- So may trouble that's over before the day falls due. A day that has been put off falls due at its new time.
+- So may a pause or a failure to save that's over before the day falls due. A day that has been put off falls due at its new time.
 - A server that's merely busy still ends its days. If working out and saving one takes over two seconds,
   that may have been a pause or a disk that hung. So other days that fell due meanwhile are put off, but
   each only once for that reason. The day that was being saved isn't taken back.
@@ -201,6 +217,10 @@ The numbers are those of the rules in NOTES.md. These gaps are common to them al
      each is answered in turn on that day's page. What each does, but for a cut, is only tested.
    - It isn't proved that a day does end, or that nobody can hold a season up. No day can end while the
      disk is full or memory is short.
+   - The compiler checks that a route which only reads does so through src/reading.stet, and it's proved
+     that moving a finished season's plants to the disk loses none and changes none. That readers take
+     turns, that the plants do get moved, and that this leaves enough memory and time for the days are
+     only tested.
 7. *Privacy.* No route or job lets anyone but its grower sow a plant, give it orders or change its
    standing orders, takes an order for a day that has ended, or rewrites a diary. The diary, the
    preview, the orders and the standing orders that a grower is sent are their own.
@@ -217,13 +237,9 @@ The numbers are those of the rules in NOTES.md. These gaps are common to them al
     today, but three at most and none after day 120. As a day ends, the diary gets just the page that was
     previewed for it, and the later ones stay as they were shown. Between days, only the grower can
     change what their preview shows (src/foresight.stet).
-    - That rests on only the daily job ending a day, which the compiler checks.
-11. *Only a look.* The compiler checks that the preview's route saves nothing.
-12. *Room for the days.* The compiler checks that a route which only reads does so through
-    src/reading.stet. Moving a finished season's plants to the disk loses none and changes none.
-    - That readers take turns, that the plants do get moved, and that this leaves enough memory and time
-      for the days are only tested.
-13. *Time to act.* Once the server has noticed a pause or a failure to save, a day that fell due meanwhile
+    - That rests on only the daily job ending a day, which the compiler checks. It also checks that the
+      preview's route saves nothing.
+11. *Time to act.* Once the server has noticed a pause or a failure to save, a day that fell due meanwhile
     is put off for half a day's length from then, or an hour if that's less. A day that's due ends if no
     restart or trouble is that recent.
     - Noticing the trouble and its end is only tested, in simulation and by test/trouble.py. So is that a
