@@ -7,6 +7,7 @@ import server/request_search
 import server/scenarios { TestClient, anonymous, as_user, becomes_true, day, kill, start, wait }
 import server/two_worlds
 import ./luck { ChosenLuck, LoadedDice, Luck }
+import ./samples { example }
 
 with Luck = ChosenLuck {}
 
@@ -475,9 +476,6 @@ fn stand(grower: TestClient, season: Str, orders: Str) -> scenarios.Reply {
 fn standing_of(grower: TestClient, season: Str) -> Text {
   grower.get("{season}/plant/standing").body
 }
-
-const example: Text = `{"keep":["m9"],"pinch":true,"bury":true,"soil_percent":75,`
-  + `"ease":{"strain":50,"litres":0,"percent":80}}`
 
 test "standing orders are their grower's own, and last until they're replaced" with scenarios {
   with_server(() => {

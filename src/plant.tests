@@ -1,11 +1,6 @@
 import ./luck { weather_of }
-import ./order { Place, Shading, Watering }
-
-fn at(name: Str) -> Spot { Spot.read(name) else panic("that's a joint") }
-
-fn water(litres: climate.Litres) -> Order { :water(Watering { litres }) }
-
-fn shade(percent: climate.Shade) -> Order { :shade(Shading { percent }) }
+import ./order { Place }
+import ./samples { at, cut, fair, shade, water }
 
 // Some ways to play. All but the idle grower keep just the fruit at m9, pinch the tips at the edge
 // of the plot, and bury the main vine.
@@ -70,8 +65,6 @@ test "the diary tells of a fruit's setting and its split once each, with warning
   split = pages.find_where(page => page.events.has(:split(at("m9")))) else panic("it split")
   expect pages[split - 2].warns_of(at("m9")) and pages[split - 1].warns_of(at("m9"))
 }
-
-const fair = Weather { sky: :fair, sun_percent: 75, celsius: 24, rain_mm: 0 }
 
 // The strain at m6 on the three days from `today`, and what each page says of that fruit.
 fn next_at_m6(
@@ -203,7 +196,7 @@ test "watering doesn't swell a fruit that has been cut off from every root" {
     _ = dry.live(day, fair, tidy_up(dry).filter(order => order is not :bury(_)))
   }
 
-  _ = dry.live(41, fair, [:cut(Place { at: at("m1") })])
+  _ = dry.live(41, fair, [cut("m1")])
   var wet = copy dry
   at_the_cut = dry.tapes()[0].tape_cm
   for day in 42..=60 {

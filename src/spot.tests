@@ -1,4 +1,4 @@
-fn at(name: Str) -> Spot { Spot.read(name) else panic("that's a joint") }
+import ./samples { at }
 
 test "a joint's name reads back" (spot: Spot) { expect Spot.read("{spot}") == spot }
 

@@ -1,25 +1,11 @@
 import ./diary { Page }
 import ./luck { weather_of }
-import ./order { Order, Place, Shading, Watering }
+import ./order { Order, Place }
 import ./plant { Plant }
+import ./samples { at, cut, example, fair, remove, shade, water }
 import ./weather { Weather }
 
-fn at(name: Str) -> Spot { Spot.read(name) else panic("that's a joint") }
-
 fn read(text: Str) -> Standing { json.decode_strict<Standing>(text) }
-
-fn water(litres: Litres) -> Order { :water(Watering { litres }) }
-
-fn shade(percent: Shade) -> Order { :shade(Shading { percent }) }
-
-fn cut(name: Str) -> Order { :cut(Place { at: at(name) }) }
-
-fn remove(name: Str) -> Order { :remove(Place { at: at(name) }) }
-
-const fair = Weather { sky: :fair, sun_percent: 75, celsius: 24, rain_mm: 0 }
-
-const example: Text = `{"keep":["m9"],"pinch":true,"bury":true,"soil_percent":75,`
-  + `"ease":{"strain":50,"litres":0,"percent":80}}`
 
 // What the standing orders did, as in "remove m6".
 fn jobs(page: Page) -> List<Text> {

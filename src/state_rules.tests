@@ -1,9 +1,10 @@
 // These tests break each rule on purpose. The routes never do, so nothing else
 // would notice if a rule were weakened or removed.
-import ./order { Order, Place, Watering }
+import ./order { Order, Place }
 import ./daily
 import ./luck { known_season }
 import ./plant { Plant }
+import ./samples { water }
 import ./scales { Heft }
 import ./season { Season }
 import ./shelving
@@ -137,7 +138,7 @@ test "a plant changes only as a day ends" {
 fn about_to_split() -> State {
   var state = with_season(), plant = Plant.seedling()
   for day in 1..=40 {
-    var orders: List<Order> = [:water(Watering { litres: 70 })]
+    var orders: List<Order> = [water(70)]
     for joint in plant.vine.joints().filter(joint => joint.spot != Spot { main: 9 }) {
       orders += [:remove(Place { at: joint.spot }), :bury(Place { at: joint.spot })]
     }
@@ -163,7 +164,7 @@ test "a fruit splits only after a warning in the diary" {
 }
 
 fn order_water(edit state: State, day: Int) {
-  state.orders.put(("ann", "s", day), OrderSheet { orders: [:water(Watering { litres: 5 })] })
+  state.orders.put(("ann", "s", day), OrderSheet { orders: [water(5)] })
 }
 
 test "only its grower gives a plant orders" {

@@ -1,6 +1,6 @@
-const summer = Climate { light: 75, celsius: 24, soil: 70 }
+import ./samples { at }
 
-fn at(name: Str) -> Spot { Spot.read(name) else panic("that's a joint") }
+const summer = Climate { light: 75, celsius: 24, soil: 70 }
 
 fn Vine.live(edit self, days: Size) {
   for _ in 0..days { _ = @grow(summer, 1) }
