@@ -128,9 +128,7 @@ test "seasons are listed newest first, a page at a time, each as it was when it 
 test "the days that an outage missed aren't worked out in a burst" with scenarios {
   with_server(() => {
     season = open_season()
-    kill()
-    wait(10m)
-    start([])
+    suffer(:down, 10m)
     wait(10s)
     expect today(season) == 1
     for on in 2..=3 {
@@ -146,9 +144,7 @@ test "after any outage, the day goes on for half its length, and then it does en
     for down in [0s, 20s, 45s, 10m] {
       for up in [1s, 28s, 28s, 62s] {
         before = today(season)
-        kill()
-        wait(down)
-        start([])
+        suffer(:down, down)
         wait(up)
         expect (today(season) > before) == (up > 1m)
       }
@@ -159,9 +155,7 @@ test "after any outage, the day goes on for half its length, and then it does en
 test "a restart puts off a long day by an hour at most" with scenarios {
   with_server(() => {
     season = open_with_weather(1, `{"name":"Winter"}`)
-    kill()
-    wait(day)
-    start([])
+    suffer(:down, day)
     wait(59m)
     expect today(season) == 1
     wait(2m)
@@ -199,8 +193,7 @@ fn expect_time_to_act(grower: TestClient, season: Str, on: Int) {
 test "a day that fell due while the server was paused leaves time to act" with scenarios {
   with_server(() => {
     (season, ann) = just_after(1)
-    scenarios.main_host().pause(8s)
-    wait(8s)
+    suffer(:paused, 8s)
     expect_time_to_act(ann, season, 2)
   })
 }
@@ -208,10 +201,7 @@ test "a day that fell due while the server was paused leaves time to act" with s
 test "a day that fell due while nothing could be saved leaves time to act" with scenarios {
   with_server(() => {
     (season, ann) = just_after(3)
-    scenarios.set_disk_fault(:full)
-    expect order(ann, season, 4, water_60).status() == 507
-    wait(10s)
-    scenarios.set_disk_fault(:ok)
+    during(:full_disk, 10s, () => { expect order(ann, season, 4, water_60).status() == 507 })
     expect_time_to_act(ann, season, 4)
   })
 }
@@ -221,18 +211,29 @@ test "a day that fell due while nothing could be saved leaves time to act" with 
 type Trouble = down | paused | asleep | full_disk | no_room
 
 fn suffer(trouble: Trouble, length: Duration) {
+  during(trouble, length, () => {})
+}
+
+fn restart() { suffer(:down, 0s) }
+
+// Takes these steps as the trouble begins, and returns once it's over.
+fn during(trouble: Trouble, length: Duration, steps: fn()) {
   match trouble {
     :down => kill()
     :paused => scenarios.main_host().pause(length)
-    :asleep => return scenarios.move_clock(length)
+    :asleep => scenarios.move_clock(length)
     :full_disk => scenarios.set_disk_fault(:full)
     :no_room => scenarios.main_host().edit_disk(disk => disk.free_bytes = 0)
   }
 
-  wait(length)
-  if trouble is :down { start([]) }
-  scenarios.set_disk_fault(:ok)
-  scenarios.main_host().edit_disk(disk => disk.free_bytes = 1_000_000_000)
+  steps()
+  if trouble is not :asleep { wait(length) }
+  match trouble {
+    :down => start([])
+    :paused | :asleep => {}
+    :full_disk => scenarios.set_disk_fault(:ok)
+    :no_room => scenarios.main_host().edit_disk(disk => disk.free_bytes = 1_000_000_000)
+  }
 }
 
 test "whatever trouble a day falls due in, even twice, it ends half a day after that's over"
@@ -348,8 +349,7 @@ test "readers who come together as a day ends each get their own reply" with sce
   with_server(() => {
     season = open_season()
     growers = [sow("ann", season), sow("bo", season), sow("cy", season)]
-    ends = time.parse(anonymous().get(season).text_at("day_ends_at")) else panic("that's a time")
-    wait(ends - Clock.now() - 1ms)
+    wait(day_ends_at(season) - Clock.now() - 1ms)
     names = simulate(only: [], () => {
       tasks.map_index(6, i => growers[i % 3].get("{season}/plant").text_at("name"))
     })
@@ -378,10 +378,8 @@ test "no day ends while the disk is full, and none is skipped once there's room"
   with_server(() => {
     season = open_season()
     ann = sow("ann", season)
-    scenarios.set_disk_fault(:full)
-    wait(3m)
+    suffer(:full_disk, 3m)
     expect today(season) == 1
-    scenarios.set_disk_fault(:ok)
     expect becomes_true(15m, () => today(season) == 3)
     diary = ann.get("{season}/plant/diary")
     expect diary.int_at("pages.size") == 2 and diary.int_at("pages.1.day") == 2
@@ -442,8 +440,7 @@ test "orders that race the day's end are either carried out or refused" with sce
   with_server(() => {
     season = open_season()
     growers = [sow("ann", season), sow("bo", season), sow("cy", season)]
-    ends = time.parse(anonymous().get(season).text_at("day_ends_at")) else panic("that's a time")
-    wait(ends - Clock.now() - 2ms)
+    wait(day_ends_at(season) - Clock.now() - 2ms)
     statuses = simulate(only: [], () => tasks.map_index(3, i => {
       _ = tasks.sleep(2ms * i)
       order(growers[i], season, 1, water_60).status()
@@ -484,8 +481,7 @@ test "standing orders are their grower's own, and last until they're replaced" w
     expect ann.post("{other_season}/plant", `{"name":"Spare"}`).status() == 201
     reply = stand(ann, season, example)
     expect reply.status() == 200 and reply.body == example
-    kill()
-    start([])
+    restart()
     expect standing_of(ann, season) == example
     expect standing_of(bo, season) == "\{}" and standing_of(ann, other_season) == "\{}"
     for (outsider, status) in [(sign_up("cy"), 404), (anonymous(), 401)] {
@@ -540,8 +536,7 @@ test "standing orders that race the day's end count from that day or the next" w
   with_server(() => {
     season = open_season()
     growers = [sow("ann", season), sow("bo", season), sow("cy", season)]
-    ends = time.parse(anonymous().get(season).text_at("day_ends_at")) else panic("that's a time")
-    wait(ends - Clock.now() - 2ms)
+    wait(day_ends_at(season) - Clock.now() - 2ms)
     was_early = simulate(only: [], () => tasks.map_index(3, i => {
       _ = tasks.sleep(2ms * i)
       expect stand(growers[i], season, `{"soil_percent":100}`).status() == 200
@@ -601,14 +596,15 @@ const flowers: [Str] = [
 
 fn job_at(job: Str, at: Str) -> Text { "\{\"do\":\"{job}\",\"at\":\"{at}\"}" }
 
+fn remove_all_but(kept: [Str]) -> List<Text> {
+  flowers.filter(at => not kept.has(at)).map(at => job_at("remove", at))
+}
+
 // On each of these days, waters hard, buries the main vine, and removes the fruit that isn't
 // `kept`.
 fn force_fruit(grower: TestClient, season: Str, kept: [Str], days: [Int]) {
   var orders: List<Text> = [`{"do":"water","litres":70}`]
-  for at in flowers {
-    if not kept.has(at) { orders.push(job_at("remove", at)) }
-  }
-
+  orders.append(remove_all_but(kept))
   for main in 1..=15 { orders.push(job_at("bury", "m{main}")) }
   for on in days {
     expect order(grower, season, on, orders.join(",")).status() == 200
@@ -727,9 +723,7 @@ test "after an outage, there's still half a day to read each warning" with scena
     force_fruit(ann, season, ["m2s3", "m9"], [20, 30, 40])
     wait(10s)
     wait_days(49)
-    kill()
-    wait(10m)
-    start([])
+    suffer(:down, 10m)
     wait(58s)
     expect strain_news(ann, season) == [(50, "strain_warning", "m2s3")]
     wait(30s)
@@ -749,9 +743,7 @@ test "a server that keeps going down doesn't split a fruit on warnings that nobo
     wait(10s)
     wait_days(49)
     for _ in 0..3 {
-      kill()
-      wait(1m)
-      start([])
+      suffer(:down, 1m)
       wait(1s)
     }
 
@@ -937,8 +929,7 @@ test "previews that race the day's end, and others' orders, all come true" with 
     (ann, bo) = (sow("ann", season), sow("bo", season))
     expect order(ann, season, 1, water_60).status() == 200
     expect order(ann, season, 2, `{"do":"shade","percent":40}`).status() == 200
-    ends = time.parse(anonymous().get(season).text_at("day_ends_at")) else panic("that's a time")
-    wait(ends - Clock.now() - 2ms)
+    wait(day_ends_at(season) - Clock.now() - 2ms)
     seen = simulate(only: [], () => tasks.map_index(3, i => {
       _ = tasks.sleep(2ms * i)
       if i == 1 {
@@ -973,8 +964,7 @@ test "a preview needs no room on the disk, changes nothing, and outlasts a resta
     expect paths.map(path => ann.get("{season}{path}").body) == before
     scenarios.set_disk_fault(:ok)
 
-    kill()
-    start([])
+    restart()
     wait_days(3)
     expect on_each_page(seen, "day") == [6, 7, 8]
     expect_to_have_come_true(seen, ann, season)
@@ -988,8 +978,7 @@ test "a whole season, from sowing to the show" with scenarios {
     (ann, bo, cy) = (sow("ann", season), sow("bo", season), sow("cy", season))
 
     // Ann thins her fruit, Bo leaves his plant alone, and Cy cuts hers off at the crown.
-    rivals = ["m2s3", "m4s3", "m6", "m6s3", "m8s3", "m10s3", "m12", "m12s3", "m14s3", "m15"]
-    removals = rivals.map(at => job_at("remove", at)).join(",")
+    removals = remove_all_but(["m9"]).join(",")
     for on in [25, 35, 50] { expect order(ann, season, on, removals).status() == 200 }
     expect order(cy, season, 10, `{"do":"cut","at":"m1"}`).status() == 200
 
@@ -1020,8 +1009,7 @@ test "a whole season, from sowing to the show" with scenarios {
     expect too_late.status() == 409 and too_late.text_at("error") == "season_over"
     expect standing_of(cy, season) == example
     expect sign_up("di").post("{season}/plant", `{"name":"Late"}`).text_at("error") == "season_over"
-    kill()
-    start([])
+    restart()
     wait(10m)
     expect anonymous().get("{season}/results").body == results.body
 
@@ -1051,8 +1039,7 @@ test "a finished season's plants leave the memory, and every reply stays as it w
     expect not since.was_logged("are on disk")
     expect becomes_true(10s, () => since.was_logged("are on disk"))
     expect all_told(people, season) == after_show
-    kill()
-    start([])
+    restart()
     expect all_told(people, season) == after_show
   })
 }
