@@ -4,58 +4,30 @@ import tasks
 import time
 import server/access_test { Customer }
 import server/request_search
-import server/scenarios { TestClient, anonymous, as_user, becomes_true, day, kill, start, wait }
+import server/scenarios { TestClient, anonymous, becomes_true, day, wait }
 import server/two_worlds
 import ./luck { ChosenLuck, LoadedDice, Luck }
 import ./samples { example }
+import ./scenes/steps {
+  Placed, Results, Trouble, Unplaced, all_told, day_ends_at, during, force_fruit, job_at, log_in,
+  on_each_page, open_season, open_with_weather, order, preview, remove_all_but, restart, results_of,
+  sign_up, sow, stand, standing_of, strain_news, suffer, today, wait_days, water_60,
+}
 
 with Luck = ChosenLuck {}
 
 const steward_settings: [Str] = ["STEWARD_NAME=steward", "STEWARD_PASSWORD=steward password"]
 
-fn with_server(scenario: fn()) { scenarios.run(main, settings: steward_settings, scenario) }
+pub fn with_server(scenario: fn()) { scenarios.run(main, settings: steward_settings, scenario) }
 
-fn with_luck(scenario: fn()) {
+// The same, but `Luck` chooses the weather and each seed's heft.
+pub fn with_luck(scenario: fn()) {
   scenarios.run(() => main_with_luck(), settings: steward_settings, scenario)
 }
 
 fn main_with_luck() -> u8 {
   with Random = LoadedDice {} { return main() }
 }
-
-fn sign_up(name: Str) -> TestClient {
-  as_user(name).with_login(anonymous().post("/join", "name={name}&password={name}+password", :form))
-}
-
-fn log_in(name: Str) -> TestClient {
-  as_user(name)
-    .with_login(anonymous().post("/login", "name={name}&password={name}+password", :form))
-}
-
-// Returns the path of a new season whose days last a minute.
-fn open_season() -> Text { open_with_weather(1, `{"name":"Winter","day_seconds":60}`) }
-
-// The seed only counts under `with_luck`.
-fn open_with_weather(seed: Int, body: Str) -> Text {
-  steward = log_in("steward")
-  Luck.choose_weather(seed)
-  "/seasons/{steward.post("/seasons", body).text_at("id")}"
-}
-
-fn sow(name: Str, season: Str) -> TestClient {
-  grower = sign_up(name)
-  expect grower.post("{season}/plant", "\{\"name\":\"{name}'s giant\"}").status() == 201
-  grower
-}
-
-// `orders` is the JSON of each, with commas between.
-fn order(grower: TestClient, season: Str, on: Int, orders: Str) -> scenarios.Reply {
-  grower.put("{season}/plant/orders/{on}", "\{\"orders\":[{orders}]}")
-}
-
-const water_60 = `{"do":"water","litres":60}`
-
-fn today(season: Str) -> Int { anonymous().get(season).int_at("today") }
 
 test "only a steward opens a season, whose show is 120 days after its start" with scenarios {
   with_server(() => {
@@ -172,10 +144,6 @@ fn just_after(ended: Int) -> (Text, TestClient) {
   (season, ann)
 }
 
-fn day_ends_at(season: Str) -> Moment {
-  time.parse(anonymous().get(season).text_at("day_ends_at")) else panic("that's a time")
-}
-
 // The trouble has just ended, and this day fell due during it.
 fn expect_time_to_act(grower: TestClient, season: Str, on: Int) {
   over_at = Clock.now()
@@ -204,36 +172,6 @@ test "a day that fell due while nothing could be saved leaves time to act" with 
     during(:full_disk, 10s, () => { expect order(ann, season, 4, water_60).status() == 507 })
     expect_time_to_act(ann, season, 4)
   })
-}
-
-// Each of these keeps a grower from leaving orders. A machine that sleeps finds its clock ahead,
-// and a disk with no room still takes the changes that fit in the store's reserve.
-type Trouble = down | paused | asleep | full_disk | no_room
-
-fn suffer(trouble: Trouble, length: Duration) {
-  during(trouble, length, () => {})
-}
-
-fn restart() { suffer(:down, 0s) }
-
-// Takes these steps as the trouble begins, and returns once it's over.
-fn during(trouble: Trouble, length: Duration, steps: fn()) {
-  match trouble {
-    :down => kill()
-    :paused => scenarios.main_host().pause(length)
-    :asleep => scenarios.move_clock(length)
-    :full_disk => scenarios.set_disk_fault(:full)
-    :no_room => scenarios.main_host().edit_disk(disk => disk.free_bytes = 0)
-  }
-
-  steps()
-  if trouble is not :asleep { wait(length) }
-  match trouble {
-    :down => start([])
-    :paused | :asleep => {}
-    :full_disk => scenarios.set_disk_fault(:ok)
-    :no_room => scenarios.main_host().edit_disk(disk => disk.free_bytes = 1_000_000_000)
-  }
 }
 
 test "whatever trouble a day falls due in, even twice, it ends half a day after that's over"
@@ -466,14 +404,6 @@ test "whatever fails, an order that was taken is carried out" with scenarios {
   })
 }
 
-fn stand(grower: TestClient, season: Str, orders: Str) -> scenarios.Reply {
-  grower.put("{season}/plant/standing", orders)
-}
-
-fn standing_of(grower: TestClient, season: Str) -> Text {
-  grower.get("{season}/plant/standing").body
-}
-
 test "standing orders are their grower's own, and last until they're replaced" with scenarios {
   with_server(() => {
     (season, other_season) = (open_season(), open_season())
@@ -565,11 +495,6 @@ test "whatever fails, standing orders that were taken are followed" with scenari
   })
 }
 
-// One long wait would move the clock in jumps, which the season would take for outages.
-fn wait_days(days: Size) {
-  for _ in 0..days { wait(1m) }
-}
-
 test "standing orders act from the next day to be worked out, and the diary tells of each job"
     with scenarios {
   with_server(() => {
@@ -588,45 +513,6 @@ test "standing orders act from the next day to be worked out, and the diary tell
     expect not ann.get("{season}/plant/diary?from=12").contains("standing_order")
     expect not bo.get("{season}/plant/diary").contains("standing_order")
   })
-}
-
-const flowers: [Str] = [
-  "m2s3", "m4s3", "m6", "m6s3", "m8s3", "m9", "m10s3", "m12", "m12s3", "m14s3", "m15",
-]
-
-fn job_at(job: Str, at: Str) -> Text { "\{\"do\":\"{job}\",\"at\":\"{at}\"}" }
-
-fn remove_all_but(kept: [Str]) -> List<Text> {
-  flowers.filter(at => not kept.has(at)).map(at => job_at("remove", at))
-}
-
-// On each of these days, waters hard, buries the main vine, and removes the fruit that isn't
-// `kept`.
-fn force_fruit(grower: TestClient, season: Str, kept: [Str], days: [Int]) {
-  var orders: List<Text> = [`{"do":"water","litres":70}`]
-  orders.append(remove_all_but(kept))
-  for main in 1..=15 { orders.push(job_at("bury", "m{main}")) }
-  for on in days {
-    expect order(grower, season, on, orders.join(",")).status() == 200
-  }
-}
-
-// The warnings and splits in a diary as it's sent, each as its day, its kind and its joint.
-fn strain_news(grower: TestClient, season: Str) -> List<(Int, Text, Text)> {
-  var news = List<(Int, Text, Text)>()
-  diary = json.parse(grower.get("{season}/plant/diary").body)
-  for page in diary.at("pages").items() {
-    for event in page.at("events").items() {
-      kind = event.at("kind").text()
-      if kind != "strain_warning" and kind != "split" { continue }
-      at = event.at("at").text()
-      words = if kind == "split" { "The fruit at {at} has split" } else { "straining at {at}," }
-      expect event.at("text").text().contains(words)
-      news.push((page.at("day").int(), kind, at))
-    }
-  }
-
-  news
 }
 
 // The orders that give by hand what this page of a diary says that standing orders did.
@@ -751,15 +637,6 @@ test "a server that keeps going down doesn't split a fruit on warnings that nobo
     wait(30s)
     expect strain_news(ann, season) == [(50, "strain_warning", "m2s3")]
   })
-}
-
-fn preview(grower: TestClient, season: Str, days: Int) -> scenarios.Reply {
-  grower.get("{season}/plant/preview?days={days}")
-}
-
-// One whole number from each page of a diary or a preview.
-fn on_each_page(reply: scenarios.Reply, field: Str) -> List<Int> {
-  List.filled_by(reply.int_at("pages.size"), at => reply.int_at("pages.{at}.{field}"))
 }
 
 // Whether this page of the reply has such an event at that joint.
@@ -1044,22 +921,6 @@ test "a finished season's plants leave the memory, and every reply stays as it w
   })
 }
 
-data Placed is json.Json {
-  place: Int,
-  grower: Text,
-  plant: Text,
-  at: Text,
-  tape_cm: Int,
-  grams: Int,
-}
-
-data Unplaced is json.Json { grower: Text, plant: Text }
-data Results is json.Json { placings: List<Placed>, unplaced: List<Unplaced> }
-
-fn results_of(season: Str) -> Results {
-  json.decode_strict<Results>(anonymous().get("{season}/results").body)
-}
-
 fn placed(place: Int, grower: Str, at: Str, tape_cm: Int, grams: Int) -> Placed {
   Placed { place, grower, plant: "{grower}'s giant", at, tape_cm, grams }
 }
@@ -1197,32 +1058,6 @@ test "nobody else can tell what standing orders Ann has left" with scenarios {
 fn open_twin_season(weather_seed: Int) -> Text {
   body = `{"name":"Twin","starts_at":"2027-03-01T09:01:00Z","day_seconds":60}`
   open_with_weather(weather_seed, body)
-}
-
-// All that these people are told by reading about a season or trying to change it, but for its id.
-fn all_told(people: [TestClient], season: Str) -> List<Text> {
-  var told = List<Text>()
-  for person in people {
-    var replies: List<scenarios.Reply> = [person.post("{season}/plant", `{"name":"Goliath"}`)]
-    for on in [1, 120] {
-      replies.push(order(person, season, on, job_at("bury", "m1")))
-    }
-
-    replies.push(stand(person, season, example))
-    replies.push(preview(person, season, 7))
-    for (method, path) in scenarios.served_routes() {
-      if method == "GET" and path.strip_prefix("/seasons/:id") is some(rest) {
-        replies.push(person.get("{season}{rest}"))
-      }
-    }
-
-    for reply in replies { told.push("{reply.status()} {reply.body}") }
-    for listed in json.parse(person.get("/seasons").body).at("seasons").items() {
-      if season.ends_with(listed.at("id").text()) { told.push(listed.json().text()) }
-    }
-  }
-
-  told.map(text => text.replace(season.trim_prefix("/seasons/"), ""))
 }
 
 test "until the show, nobody can tell whether Ann's seed is light or heavy" with scenarios {
