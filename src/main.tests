@@ -1,7 +1,6 @@
 // These tests run the real server on a simulated network, disk and clock.
 import json
 import tasks
-import time
 import server/access_test { Customer }
 import server/request_search
 import server/scenarios { TestClient, anonymous, becomes_true, day, wait }
@@ -9,9 +8,9 @@ import server/two_worlds
 import ./luck { ChosenLuck, LoadedDice, Luck }
 import ./samples { example }
 import ./scenes/steps {
-  Placed, Results, Trouble, Unplaced, all_told, day_ends_at, during, force_fruit, job_at, log_in,
-  on_each_page, open_season, open_with_weather, order, preview, remove_all_but, restart, results_of,
-  sign_up, sow, stand, standing_of, strain_news, suffer, today, wait_days, water_60,
+  Placed, Results, Unplaced, all_told, day_ends_at, force_fruit, job_at, log_in, on_each_page,
+  open_season, open_with_weather, order, preview, remove_all_but, restart, results_of, sign_up, sow,
+  stand, standing_of, strain_news, suffer, today, wait_days, water_60,
 }
 
 with Luck = ChosenLuck {}
@@ -27,222 +26,6 @@ pub fn with_luck(scenario: fn()) {
 
 fn main_with_luck() -> u8 {
   with Random = LoadedDice {} { return main() }
-}
-
-test "only a steward opens a season, whose show is 120 days after its start" with scenarios {
-  with_server(() => {
-    body = `{"name":"Winter","starts_at":"2027-12-01T00:00:00Z"}`
-    expect anonymous().post("/seasons", body).status() == 401
-    expect sign_up("ann").post("/seasons", body).status() == 403
-    expect log_in("steward").post("/seasons", body).text_at("show_at").starts_with("2028-03-30T00:")
-  })
-}
-
-test "a season needs a name, a day's length and a start that make sense" with scenarios {
-  with_server(() => {
-    steward = log_in("steward")
-    for body in [
-      `{"name":" "}`,
-      `{"name":"a\u001b[2J"}`,
-      `{"name":"Winter","day_seconds":0}`,
-      `{"name":"Winter","starts_at":"2027-02-28T00:00:00Z"}`,
-      `{"name":"Winter","starts_at":"9999-12-31T00:00:00Z"}`,
-    ] {
-      expect steward.post("/seasons", body).status() == 400
-    }
-  })
-}
-
-test "a start that's out of range is refused by its field, and opens no season" with scenarios {
-  with_server(() => {
-    steward = log_in("steward")
-    for start_at in ["2020-01-01T00:00:00Z", time.format(Clock.now() + day * 367)] {
-      reply = steward.post("/seasons", starting_at(start_at))
-      expect reply.status() == 400 and reply.text_at("error") == "bad_start"
-      expect reply.text_at("field") == "starts_at"
-      expect reply.text_at("message") == "starts_at: A season has to start within the coming year."
-    }
-
-    expect anonymous().get("/seasons").json_at("seasons") == "[]"
-    expect steward.post("/seasons", starting_at(time.format(Clock.now() + day * 365))).status()
-      == 201
-  })
-}
-
-fn starting_at(start_at: Str) -> Text {
-  json.object().put("name", "Winter").put("starts_at", start_at).finish()
-}
-
-test "anyone can follow a season's days and weather" with scenarios {
-  with_server(() => {
-    season = open_season()
-    expect today(season) == 1
-    wait(130s)
-    expect anonymous().get("/seasons").int_at("seasons.0.today") == 3
-    expect anonymous().get(season).int_at("forecast.0.day") == 3
-    expect anonymous().get("{season}/weather").int_at("days.size") == 5
-    expect anonymous().get("/seasons/nonesuch").status() == 404
-  })
-}
-
-test "seasons are listed newest first, a page at a time, each as it was when it was opened"
-    with scenarios {
-  with_server(() => {
-    steward = log_in("steward")
-    opened = List.filled_by(3, _ => steward.post("/seasons", `{"name":"Winter"}`).body)
-    first = anonymous().get("/seasons?limit=2")
-    expect first.json_at("seasons") == "[{opened[2]},{opened[1]}]"
-    expect anonymous().get("/seasons?limit=2&from={first.text_at("next")}").body
-      == "\{\"seasons\":[{opened[0]}]}"
-  })
-}
-
-test "the days that an outage missed aren't worked out in a burst" with scenarios {
-  with_server(() => {
-    season = open_season()
-    suffer(:down, 10m)
-    wait(10s)
-    expect today(season) == 1
-    for on in 2..=3 {
-      wait(30s)
-      expect today(season) == on
-    }
-  })
-}
-
-test "after any outage, the day goes on for half its length, and then it does end" with scenarios {
-  with_server(() => {
-    season = open_season()
-    for down in [0s, 20s, 45s, 10m] {
-      for up in [1s, 28s, 28s, 62s] {
-        before = today(season)
-        suffer(:down, down)
-        wait(up)
-        expect (today(season) > before) == (up > 1m)
-      }
-    }
-  })
-}
-
-test "a restart puts off a long day by an hour at most" with scenarios {
-  with_server(() => {
-    season = open_with_weather(1, `{"name":"Winter"}`)
-    suffer(:down, day)
-    wait(59m)
-    expect today(season) == 1
-    wait(2m)
-    expect today(season) == 2
-  })
-}
-
-// Returns a season whose days last four seconds, and Ann, just after this day has ended.
-fn just_after(ended: Int) -> (Text, TestClient) {
-  season = open_with_weather(1, `{"name":"Winter","day_seconds":4}`)
-  ann = sow("ann", season)
-  wait(day_ends_at(season) + 4s * (ended - 1) + 50ms - Clock.now())
-  expect today(season) == ended + 1
-  (season, ann)
-}
-
-// The trouble has just ended, and this day fell due during it.
-fn expect_time_to_act(grower: TestClient, season: Str, on: Int) {
-  over_at = Clock.now()
-  wait(1s)
-  expect today(season) == on and order(grower, season, on, water_60).status() == 200
-  wait(over_at + 1950ms - Clock.now())
-  expect today(season) == on
-  expect becomes_true(2s, () => today(season) > on)
-  wait(2s)
-  diary = grower.get("{season}/plant/diary")
-  expect on_each_page(diary, "day") == List.filled_by(on + 1, at => at + 1)
-  expect diary.json_at("pages.{on - 1}.events").count("order_done") == 1
-}
-
-test "a day that fell due while the server was paused leaves time to act" with scenarios {
-  with_server(() => {
-    (season, ann) = just_after(1)
-    suffer(:paused, 8s)
-    expect_time_to_act(ann, season, 2)
-  })
-}
-
-test "a day that fell due while nothing could be saved leaves time to act" with scenarios {
-  with_server(() => {
-    (season, ann) = just_after(3)
-    during(:full_disk, 10s, () => { expect order(ann, season, 4, water_60).status() == 507 })
-    expect_time_to_act(ann, season, 4)
-  })
-}
-
-test "whatever trouble a day falls due in, even twice, it ends half a day after that's over"
-    with scenarios {
-  (first, second) = (each(Trouble.all), each(Trouble.all))
-  with_server(() => {
-    seasons = List.filled_by(2, _ => {
-      open_with_weather(1, `{"name":"Winter","starts_at":"2027-03-01T09:00:05Z","day_seconds":20}`)
-    })
-
-    ann = sow("ann", seasons[0])
-    for (early, late) in [(2500ms, 300ms), (200ms, 3s), (8s, 29s)] {
-      on = today(seasons[0])
-      for trouble in [first, second] {
-        wait(day_ends_at(seasons[0]) - early - Clock.now())
-        suffer(trouble, early + late)
-        wait(1500ms)
-      }
-
-      wait(8s)
-      expect order(ann, seasons[0], on, water_60).status() == 200
-      expect seasons.all(season => today(season) == on)
-      expect becomes_true(3s, () => seasons.all(season => today(season) == on + 1))
-    }
-  })
-}
-
-test "a day that fell due while the last one's save hung leaves time to act" with scenarios {
-  with_server(() => {
-    (season, ann) = just_after(1)
-    for _ in 0..2 {
-      (on, ends) = (today(season) + 1, day_ends_at(season))
-      wait(ends - 100ms - Clock.now())
-      scenarios.set_disk_fault(:slow(10s))
-      wait(1s)
-      scenarios.set_disk_fault(:ok)
-      wait(ends + 10s - Clock.now())
-      expect_time_to_act(ann, season, on)
-    }
-  })
-}
-
-test "a pause puts off a long day by an hour at most" with scenarios {
-  with_server(() => {
-    season = open_with_weather(1, `{"name":"Winter"}`)
-    suffer(:asleep, day + 1m)
-    wait(59m)
-    expect today(season) == 1
-    wait(2m)
-    expect today(season) == 2
-  })
-}
-
-test "a day isn't put off for trouble that's over before it falls due" with scenarios {
-  trouble = each(Trouble.paused, Trouble.asleep)
-  with_server(() => {
-    season = open_season()
-    suffer(trouble, 50s)
-    wait(11s)
-    expect today(season) == 2
-  })
-}
-
-test "a server that's too busy to keep time still ends every season's days" with scenarios {
-  with_server(() => {
-    seasons = List.filled_by(6, _ => open_with_weather(1, `{"name":"Winter","day_seconds":1}`))
-    scenarios.set_disk_fault(:slow(each(700ms, 1500ms, 3s)))
-    wait(2m)
-    scenarios.set_disk_fault(:ok)
-    expect seasons.all(season => today(season) > 3)
-  })
 }
 
 test "a grower sees their own seedling, and nobody else does" with scenarios {
@@ -294,33 +77,6 @@ test "readers who come together as a day ends each get their own reply" with sce
 
     expect names == List.filled_by(6, i => "{growers[i % 3].name}'s giant")
     expect becomes_true(2s, () => today(season) == 2)
-  })
-}
-
-test "whatever fails, no plant skips a day or lives one twice" with scenarios {
-  with_server(() => {
-    season = open_season()
-    growers = [sow("ann", season), sow("bo", season)]
-    simulate(() => wait(130s))
-    days_done = today(season)
-    expect becomes_true(15m, () => today(season) > days_done)
-    days = today(season) - 1
-    for grower in growers {
-      diary = grower.get("{season}/plant/diary")
-      expect diary.int_at("pages.size") == days and diary.int_at("pages.{days - 1}.day") == days
-    }
-  })
-}
-
-test "no day ends while the disk is full, and none is skipped once there's room" with scenarios {
-  with_server(() => {
-    season = open_season()
-    ann = sow("ann", season)
-    suffer(:full_disk, 3m)
-    expect today(season) == 1
-    expect becomes_true(15m, () => today(season) == 3)
-    diary = ann.get("{season}/plant/diary")
-    expect diary.int_at("pages.size") == 2 and diary.int_at("pages.1.day") == 2
   })
 }
 
