@@ -1,6 +1,6 @@
 import ./luck { weather_of }
 import ./order { Place }
-import ./samples { at, cut, fair, shade, water }
+import ./samples { at, cut, fair, mild, shade, water }
 
 // Some ways to play. All but the idle grower keep just the fruit at m9, pinch the tips at the edge
 // of the plot, and bury the main vine.
@@ -89,7 +89,6 @@ fn next_at_m6(
 fn strain_at_m6(page: Page) -> Int? { page.tapes.first_where(tape => tape.at == at("m6"))?.strain }
 
 test "Ann's warning doesn't promise that less water helps, since 50 litres would split her fruit" {
-  mild = Weather { sky: :fair, sun_percent: 55, celsius: 22, rain_mm: 0 }
   standing = Standing { keep: [at("m6"), at("m9")], pinch: true, bury: true }
   var plant = Plant.seedling(), page = plant.live(1, mild, [water(100)], standing)
   for day in 2..=48 {

@@ -36,6 +36,15 @@ fn starting_at(start_at: Str) -> Text {
   json.object().put("name", "Winter").put("starts_at", start_at).finish()
 }
 
+test "a season's day lasts a week at most" with scenarios {
+  with_server(() => {
+    steward = log_in("steward")
+    expect steward.post("/seasons", `{"name":"Winter","day_seconds":604800}`).status() == 201
+    too_long = steward.post("/seasons", `{"name":"Winter","day_seconds":604801}`)
+    expect too_long.status() == 400 and too_long.text_at("field") == "day_seconds"
+  })
+}
+
 test "a start that's out of range is refused by its field, and opens no season" with scenarios {
   with_server(() => {
     steward = log_in("steward")
@@ -73,5 +82,16 @@ test "seasons are listed newest first, a page at a time, each as it was when it 
     expect first.json_at("seasons") == "[{opened[2]},{opened[1]}]"
     expect anonymous().get("/seasons?limit=2&from={first.text_at("next")}").body
       == "\{\"seasons\":[{opened[0]}]}"
+  })
+}
+
+test "a page of the list has from 1 to 200 seasons" with scenarios {
+  with_server(() => {
+    for limit in [0, 201] {
+      reply = anonymous().get("/seasons?limit={limit}")
+      expect reply.status() == 400 and reply.text_at("field") == "limit"
+    }
+
+    expect anonymous().get("/seasons?limit=200").status() == 200
   })
 }

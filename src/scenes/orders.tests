@@ -3,7 +3,7 @@ import tasks
 import server/scenarios { becomes_true, wait }
 import ../luck { ChosenLuck, Luck }
 import ../main { with_server }
-import ./steps { day_ends_at, open_season, order, sign_up, sow, today, water_60 }
+import ./steps { day_ends_at, job_at, open_season, order, sign_up, sow, today, water_60 }
 
 with Luck = ChosenLuck {}
 
@@ -83,6 +83,28 @@ test "whatever fails, an order that was taken is carried out" with scenarios {
     expect becomes_true(15m, () => today(season) > 2)
     if reply.end is :status(200) {
       expect ann.get("{season}/plant/diary").int_at("pages.1.care.water_litres") == 60
+    }
+  })
+}
+
+test "the diary says in words what came of each order, in turn" with scenarios {
+  with_server(() => {
+    season = open_season()
+    ann = sow("ann", season)
+    var sheet: List<Text> = [`{"do":"water","litres":40}`, `{"do":"shade","percent":20}`]
+    for job in ["bury", "remove", "cut", "pinch"] { sheet.push(job_at(job, "m0")) }
+    expect order(ann, season, 1, sheet.join(",")).status() == 200
+    wait(70s)
+    diary = ann.get("{season}/plant/diary")
+    for at, (kind, text) in [
+      ("order_done", "Done: set the watering to 40 litres a day."),
+      ("order_done", "Done: set the shade to 20%."),
+      ("order_skipped", "Couldn't bury the stem at m0: it's in the ground already."),
+      ("order_skipped", "Couldn't remove the fruit at m0: there's no fruit or flower there."),
+      ("order_skipped", "Couldn't cut the stem before m0: there's no stem left to cut there."),
+      ("order_done", "Done: pinch the tip at m0."),
+    ] {
+      expect diary.json_at("pages.0.events.{at}") == "\{\"kind\":\"{kind}\",\"text\":\"{text}\"}"
     }
   })
 }

@@ -4,8 +4,8 @@ import ../luck { ChosenLuck, Luck }
 import ../main { with_luck, with_server }
 import ../samples { example }
 import ./steps {
-  Placed, Results, Unplaced, force_fruit, job_at, open_season, order, remove_all_but, restart,
-  results_of, sign_up, sow, stand, standing_of, strain_news, today, wait_days, water_60,
+  Placed, Results, Unplaced, force_fruit, job_at, on_each_page, open_season, order, remove_all_but,
+  restart, results_of, sign_up, sow, stand, standing_of, strain_news, today, wait_days, water_60,
 }
 
 with Luck = ChosenLuck {}
@@ -127,5 +127,19 @@ test "a show that nobody entered has no results" with scenarios {
     season = open_season()
     wait_days(121)
     expect results_of(season) == Results { placings: [], unplaced: [] }
+  })
+}
+
+test "Bob sows on the last day, gets its page, and is unplaced" with scenarios {
+  set_time_limit(120s)
+  with_server(() => {
+    season = open_season()
+    wait(10s)
+    wait_days(119)
+    bob = sign_up("bob")
+    expect bob.post("{season}/plant", `{"name":"bob's giant"}`).int_at("sown_on") == 120
+    wait_days(1)
+    expect on_each_page(bob.get("{season}/plant/diary"), "day") == [120]
+    expect results_of(season) == Results { placings: [], unplaced: [unplaced("bob")] }
   })
 }
