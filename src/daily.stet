@@ -64,7 +64,7 @@ pub fn end_or_put_off(edit state: State, edit tx: Tx, season_id: Str, uptime: Up
 pub fn end_day(edit state: State, edit tx: Tx, season_id: Str) {
   // What's saved of each plant is the day that its page tells of.
   claim every key: EntryKey {
-    if key.1 == season_id and (old state).entries.row(key) is not none {
+    if key.1 == season_id and (old state).unshelved.row(key) is not none {
       (old state).seasons.row(season_id) is some(was)
         and was.today() is some(ended)
         and has_lived(old state, state, key, ended, was.known_weather()[ended - 1])
@@ -97,32 +97,32 @@ pub fn end_day(edit state: State, edit tx: Tx, season_id: Str) {
 fn grow_plants(edit state: State, season_id: Str, day: Day, weather: Weather) {
   claim identical(state, State {
     ..old state,
-    entries: state.entries,
+    unshelved: state.unshelved,
     orders: state.orders,
     diary: state.diary,
   })
 
   claim every key: EntryKey {
-    if key.1 == season_id and (old state).entries.row(key) is not none {
+    if key.1 == season_id and (old state).unshelved.row(key) is not none {
       has_lived(old state, state, key, day, weather)
     } else {
-      state.entries.row(key) == (old state).entries.row(key)
+      state.unshelved.row(key) == (old state).unshelved.row(key)
     }
   }
 
   claim every key: DayKey {
-    (key.1 == season_id and key.2 == day and (old state).entries.row((key.0, key.1)) is not none)
+    (key.1 == season_id and key.2 == day and (old state).unshelved.row((key.0, key.1)) is not none)
       or (state.diary.row(key) == (old state).diary.row(key)
         and state.orders.row(key) == (old state).orders.row(key))
   }
 
-  keys = state.entry_keys(season_id)
+  keys = state.unshelved_keys(season_id)
   for done, key in keys {
     invariant every other: EntryKey {
       if keys[..done].has(other) {
         has_lived(old state, state, other, day, weather)
       } else {
-        state.entries.row(other) == (old state).entries.row(other)
+        state.unshelved.row(other) == (old state).unshelved.row(other)
       }
     }
 
@@ -133,13 +133,13 @@ fn grow_plants(edit state: State, season_id: Str, day: Day, weather: Weather) {
     }
 
     page_key: DayKey = (key.0, key.1, day)
-    var entry = state.entries.get(key) else panic("the index has just listed it")
-    orders = state.orders.get(page_key)?.orders else []
-    standing = state.standing.get(key) else Standing {}
+    var entry = state.unshelved.get(key) else panic("the index has just listed it")
+    orders = state.orders_for(page_key)
+    standing = state.standing_for(key)
     page = entry.plant.live(day, weather, orders, standing)
     state.diary.insert(page_key, page)
     state.orders.remove(page_key)
-    state.entries.put(key, entry)
+    state.unshelved.put(key, entry)
   }
 }
 
@@ -174,21 +174,21 @@ pub spec fn has_lived(
   weather: Weather,
 ) -> Bool {
   page_key: DayKey = (key.0, key.1, day)
-  before.entries.row(key) is some(was)
-    and after.entries.row(key) is some(now)
+  before.unshelved.row(key) is some(was)
+    and after.unshelved.row(key) is some(now)
     and before.diary.row(page_key) is none
     and after.diary.row(page_key) is some(page)
     and after.orders.row(page_key) is none
     and page.weather == weather
-    and obeys(before.orders_for(page_key), page.events, was.plant.vine, now.plant.vine)
+    and obeys(before.spec_orders_for(page_key), page.events, was.plant.vine, now.plant.vine)
     and balances(page, was.plant.vine, now.plant.vine)
     and comes_of(
       now.plant,
       page,
       was.plant,
       day,
-      before.orders_for(page_key),
-      before.standing_for(key),
+      before.spec_orders_for(page_key),
+      before.spec_standing_for(key),
     )
     and now.plant.vine.is_in_bounds(day)
     and warns_of_all_strain(page, now.plant.vine)
@@ -210,7 +210,7 @@ spec fn comes_of(
 
 // Whether this plant, if there is one, is placed with its own fruit, weighed by its own heft.
 spec fn is_judged(state: State, key: EntryKey) -> Bool {
-  entry = state.entries.row(key) else return true
+  entry = state.unshelved.row(key) else return true
   state.hefts.row(key) is some(heft)
     and state.placings.row(key)?.exhibit == show.exhibit(entry.plant, heft)
 }
@@ -228,7 +228,7 @@ pub fn hold_show(edit state: State, season_id: Str) {
 
   // Nobody else is placed, and other seasons' results stay as they were.
   claim every key: EntryKey {
-    (key.1 == season_id and state.entries.row(key) is not none)
+    (key.1 == season_id and state.unshelved.row(key) is not none)
       or state.placings.row(key) == (old state).placings.row(key)
   }
 
@@ -259,33 +259,33 @@ fn gather(state: State, season_id: Str) -> (List<EntryKey>, List<Exhibit>) {
   claim result.0.size == result.1.size and result.0.all_distinct(key => key)
   claim every at, key in result.0 {
     key.1 == season_id
-      and state.entries.row(key) is some(entry)
+      and state.unshelved.row(key) is some(entry)
       and state.hefts.row(key) is some(heft)
       and show.exhibit(entry.plant, heft) == result.1[at]
   }
 
   claim every grower: Text {
     key = (grower, season_id)
-    if state.entries.row(key) is some(entry) {
+    if state.unshelved.row(key) is some(entry) {
       state.hefts.row(key) is some(heft)
         and (result.0.has(key) or show.exhibit(entry.plant, heft) is none)
     }
   }
 
   var keys = List<EntryKey>(), exhibits = List<Exhibit>()
-  entered = state.entry_keys(season_id)
+  entered = state.unshelved_keys(season_id)
   for done, key in entered {
     invariant keys.size == exhibits.size
       and keys.all_distinct(seen => seen)
       and every seen in keys { entered[..done].has(seen) }
 
     invariant every seen in entered[..done] {
-      state.entries.row(seen) is some(entry)
+      state.unshelved.row(seen) is some(entry)
         and state.hefts.row(seen) is some(heft)
         and (keys.has(seen) or show.exhibit(entry.plant, heft) is none)
     }
 
-    entry = state.entries.get(key) else panic("the index has just listed it")
+    entry = state.unshelved.get(key) else panic("the index has just listed it")
     heft = state.hefts.get(key) else panic("every seed has a heft")
     exhibits.push(show.exhibit(entry.plant, heft) else continue)
     keys.push(key)

@@ -14,13 +14,18 @@ pub spec fn foreseen(state: State, key: EntryKey, day: Int) -> (Plant, Page)? {
   known = season.known_weather()
   if not (season.days_done < day <= known.size) { return none }
   was = if day == season.days_done + 1 {
-    (try state.entries.row(key)).plant
+    (try state.unshelved.row(key)).plant
   } else {
     (try foreseen(state, key, day - 1)).0
   }
 
   if not was.vine.is_in_bounds(day - 1) { return none }
-  was.lived(day, known[day - 1], state.orders_for((key.0, key.1, day)), state.standing_for(key))
+  was.lived(
+    day,
+    known[day - 1],
+    state.spec_orders_for((key.0, key.1, day)),
+    state.spec_standing_for(key),
+  )
 }
 
 // Whether the day, the forecast, and this grower's plant and orders are the same in both.
@@ -28,12 +33,12 @@ pub spec fn has_same_outlook(one: State, other: State, key: EntryKey) -> Bool {
   (a, b) = (one.seasons.row(key.1), other.seasons.row(key.1))
   a?.days_done == b?.days_done
     and a?.known_weather() == b?.known_weather()
-    and one.entry_row(key) == other.entry_row(key)
+    and one.spec_entry(key) == other.spec_entry(key)
     and has_same_orders(one, other, key, from: 1)
 }
 
 spec fn has_same_orders(one: State, other: State, key: EntryKey, from: Int) -> Bool {
-  one.standing_for(key) == other.standing_for(key) and every day: Int {
+  one.spec_standing_for(key) == other.spec_standing_for(key) and every day: Int {
     if day >= from {
       one.orders.row((key.0, key.1, day)) == other.orders.row((key.0, key.1, day))
     }
@@ -53,7 +58,7 @@ pub spec fn holds_true(before: State, after: State, key: EntryKey, day: Int) -> 
   (plant, page) = foreseen(before, key, day) else return true
   season = after.seasons.row(key.1) else return false
   if day <= season.days_done {
-    after.diary.row((key.0, key.1, day)) == page and after.entries.row(key)?.plant == plant
+    after.diary.row((key.0, key.1, day)) == page and after.unshelved.row(key)?.plant == plant
   } else {
     foreseen(after, key, day) == (plant, page)
   }
@@ -66,7 +71,7 @@ pub proof fn holds_overnight(before: State, after: State, key: EntryKey, day: In
     and now.days_done == ended
     and now.is_same_as(was)
     and has_same_orders(before, after, key, from: ended + 1)
-    and (before.entries.row(key) is none
+    and (before.unshelved.row(key) is none
       or has_lived(before, after, key, ended, was.known_weather()[ended - 1]))
   claim holds_true(before, after, key, day)
 

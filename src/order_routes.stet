@@ -36,10 +36,10 @@ fn leave(caller: SignedIn<Text>, request: Request, id: Str, day: Day, new: NewOr
 pub fn replace_day(edit state: State, grower: Str, id: Str, day: Day, orders: Orders) -> DayView {
   // A grower's orders are taken for any day that hasn't ended, and are saved as they were sent.
   claim succeeds
-    == ((old state).entries.row((grower, id)) is not none
+    == ((old state).unshelved.row((grower, id)) is not none
       and (old state).seasons.row(id) is some(season)
       and season.days_done < day)
-  claim if succeeds { state.orders_for((grower, id, day)) == orders }
+  claim if succeeds { state.spec_orders_for((grower, id, day)) == orders }
   claim state.orders.differs_only_at((old state).orders, (grower, id, day))
 
   _ = own_entry(state, grower, id)
@@ -63,7 +63,7 @@ fn list(caller: SignedIn<Text>, request: Request, id: Str) -> Response {
 }
 
 pub fn waiting(state: State, grower: Str, id: Str) -> WaitingView {
-  claim succeeds == (state.entry_row((grower, id)) is not none)
+  claim succeeds == (state.spec_entry((grower, id)) is not none)
 
   // It sends all of the grower's orders, and nobody else's.
   claim if succeeds {
@@ -95,10 +95,13 @@ fn leave_standing(caller: SignedIn<Text>, request: Request, id: Str, new: Standi
 pub fn replace_standing(edit state: State, grower: Str, id: Str, new: Standing) -> Standing {
   // They're taken at any time before the show, and are saved as they were sent.
   claim succeeds
-    == ((old state).entries.row((grower, id)) is not none
+    == ((old state).unshelved.row((grower, id)) is not none
       and (old state).seasons.row(id) is some(season)
       and not season.is_over())
-  claim if succeeds { result == new and state.standing_for((grower, id)) == new }
+  claim if succeeds {
+    result == new and state.spec_standing_for((grower, id)) == new
+  }
+
   claim state.standing.differs_only_at((old state).standing, (grower, id))
 
   _ = own_entry(state, grower, id)
@@ -112,11 +115,9 @@ fn show_standing(caller: SignedIn<Text>, request: Request, id: Str) -> Response 
 }
 
 pub fn own_standing(state: State, grower: Str, id: Str) -> Standing {
-  claim succeeds == (state.entry_row((grower, id)) is not none)
-  claim if succeeds {
-    result == (state.standing.row((grower, id)) else Standing {})
-  }
+  claim succeeds == (state.spec_entry((grower, id)) is not none)
+  claim if succeeds { result == state.spec_standing_for((grower, id)) }
 
   _ = own_entry(state, grower, id)
-  state.standing.get((grower, id)) else Standing {}
+  state.standing_for((grower, id))
 }

@@ -14,7 +14,6 @@ import ./scales { Heft }
 import ./season { Day, Name, Season, season_days }
 import ./sketch
 import ./spot { Spot }
-import ./standing { Standing }
 import ./state { database, days_from, Entry, State }
 import ./weather { Weather }
 
@@ -89,16 +88,16 @@ fn sow(caller: SignedIn<Text>, request: Request, id: Str, new: NewPlant) -> Resp
 
 pub fn enter(edit state: State, grower: Str, id: Str, grower_name: Str, name: Name) -> PlantView {
   sown_on = today_or_refuse(error.found(state.seasons.get(id)))
-  if state.entries.has((grower, id)) {
+  if state.unshelved.has((grower, id)) {
     fail error.conflict("You already have a plant in this season.", code: "already_sown")
   }
 
-  if state.entries.count_by(it => it.season, id) >= plots_per_season {
+  if state.unshelved.count_by(it => it.season, id) >= plots_per_season {
     fail error.conflict("Every plot in this season is taken.", code: "season_full")
   }
 
   entry = Entry { name, grower: grower_name, sown_on, plant: Plant.seedling() }
-  state.entries.insert((grower, id), entry)
+  state.unshelved.insert((grower, id), entry)
   state.hefts.insert((grower, id), Heft.draw())
   view(entry)
 }
@@ -170,7 +169,7 @@ fn show_diary(caller: SignedIn<Text>, request: Request, id: Str, since: Since) -
 }
 
 pub fn own_diary(state: State, grower: Str, id: Str, from: Day) -> DiaryView {
-  claim succeeds == (state.entry_row((grower, id)) is not none)
+  claim succeeds == (state.spec_entry((grower, id)) is not none)
 
   // It sends all of the grower's own pages from that day on, and no others.
   claim if succeeds {
@@ -202,7 +201,7 @@ fn show_preview(caller: SignedIn<Text>, request: Request, id: Str, ahead: Ahead)
 // them. They stop where the forecast does, since a page would give away its day's weather.
 pub fn own_preview(state: State, grower: Str, id: Str, days: DaysAhead) -> DiaryView {
   claim succeeds
-    == (state.entries.row((grower, id)) is not none
+    == (state.unshelved.row((grower, id)) is not none
       and state.seasons.row(id) is some(running)
       and not running.is_over())
 
@@ -220,12 +219,12 @@ pub fn own_preview(state: State, grower: Str, id: Str, days: DaysAhead) -> Diary
   season = error.found(state.seasons.get(id))
   today = today_or_refuse(season)
   weather = season.known_weather()
-  standing = state.standing.get((grower, id)) else Standing {}
+  standing = state.standing_for((grower, id))
   var pages = List<PageView>()
   for day in today..min(today + days, weather.size + 1) {
     invariant pages.size == day - today
     invariant if day == today {
-      plant == state.entries.row((grower, id))?.plant
+      plant == state.unshelved.row((grower, id))?.plant
     } else {
       foreseen(state, (grower, id), day - 1) is some((grown, _)) and plant == grown
     }
@@ -235,7 +234,7 @@ pub fn own_preview(state: State, grower: Str, id: Str, days: DaysAhead) -> Diary
         and sent == page_view(today + at, page)
     }
 
-    orders = state.orders.get((grower, id, day))?.orders else []
+    orders = state.orders_for((grower, id, day))
     pages.push(page_view(day, plant.live(day, weather[day - 1], orders, standing)))
   }
 

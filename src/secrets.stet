@@ -51,27 +51,27 @@ pub fn weather(edit one: State, edit other: State, id: Str) -> ProofOnly<Bool> f
   same(edit one, edit other, state => season_routes.weather_so_far(state, id))
 }
 
-// The tapes and the results are made from a season's entrants alone, who are the same in both.
+// The tapes and the results are made from a season's listings alone, which are the same in both.
 // Their proofs make the two calls themselves, since they aren't found through `same`.
-proof fn have_the_same_entrants(one: State, other: State, id: Str) {
+proof fn have_the_same_listings(one: State, other: State, id: Str) {
   require differ_only_in_secrets(one, other)
   claim identical(
-    show_routes.entrant_rows(one, one.entered(id)),
-    show_routes.entrant_rows(other, other.entered(id)),
+    show_routes.spec_listings(one, one.spec_all_keys(id)),
+    show_routes.spec_listings(other, other.spec_all_keys(id)),
   )
 
-  prove identical(one.shelf, other.shelf) and identical(one.entries, other.entries)
+  prove identical(one.shelf, other.shelf) and identical(one.unshelved, other.unshelved)
   prove one.is_over(id) == other.is_over(id)
-  prove identical(one.entered(id), other.entered(id))
+  prove identical(one.spec_all_keys(id), other.spec_all_keys(id))
   prove identical(one.placings, other.placings)
-  prove every key: EntryKey { identical(one.entry_row(key), other.entry_row(key)) }
+  prove every key: EntryKey { identical(one.spec_entry(key), other.spec_entry(key)) }
 }
 
 pub fn tapes(one: State, other: State, id: Str) -> ProofOnly<Bool> fails nothing {
   proved require differ_only_in_secrets(one, other)
   claim result
 
-  proof have_the_same_entrants(one, other, id)
+  proof have_the_same_listings(one, other, id)
   first = outcome(() => show_routes.tapes(one, id))
   second = outcome(() => show_routes.tapes(other, id))
   proof_only(identical(first, second))
@@ -82,7 +82,7 @@ pub fn results(one: State, other: State, id: Str) -> ProofOnly<Bool> fails nothi
   proved require differ_only_in_secrets(one, other)
   claim result
 
-  proof have_the_same_entrants(one, other, id)
+  proof have_the_same_listings(one, other, id)
   first = outcome(() => show_routes.results(one, id))
   second = outcome(() => show_routes.results(other, id))
   proof_only(identical(first, second))
@@ -138,7 +138,7 @@ pub fn waiting_orders(one: State, other: State, grower: Str, id: Str) -> ProofOn
   claim result
 
   // The list is made from these two tables alone.
-  prove identical(one.orders, other.orders) and identical(one.entries, other.entries)
+  prove identical(one.orders, other.orders) and identical(one.unshelved, other.unshelved)
   first = outcome(() => order_routes.waiting(one, grower, id))
   second = outcome(() => order_routes.waiting(other, grower, id))
   proof_only(identical(first, second))

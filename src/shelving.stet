@@ -25,32 +25,32 @@ fn keep_shelving() {
 
 fn unshelved_seasons(state: State) -> List<Text> {
   state.seasons.all().keys().filter(id => {
-    state.entries.count_by(it => it.season, id) > 0 and state.is_over(id)
+    state.unshelved.count_by(it => it.season, id) > 0 and state.is_over(id)
   })
 }
 
 // Returns false if there were none left to shelve.
 pub fn shelve_some(edit state: State, season_id: Str) -> Bool {
   // No plant is lost or changed, so no reply is either.
-  claim every key: EntryKey { state.entry_row(key) == (old state).entry_row(key) }
+  claim every key: EntryKey { state.spec_entry(key) == (old state).spec_entry(key) }
 
   if not state.is_over(season_id) { return false }
-  keys = state.entry_keys(season_id)
+  keys = state.unshelved_keys(season_id)
   for done, key in keys.first_items(plants_per_change) {
     invariant every other: EntryKey {
       if keys[..done].has(other) {
-        state.entries.row(other) is none
+        state.unshelved.row(other) is none
           and (old state).shelf.row(shelf_key(other)) is none
-          and state.shelf.row(shelf_key(other)) == (old state).entries.row(other)
+          and state.shelf.row(shelf_key(other)) == (old state).unshelved.row(other)
       } else {
-        state.entries.row(other) == (old state).entries.row(other)
+        state.unshelved.row(other) == (old state).unshelved.row(other)
           and state.shelf.row(shelf_key(other)) == (old state).shelf.row(shelf_key(other))
       }
     }
 
-    entry = state.entries.get(key) else panic("the index has just listed it")
+    entry = state.unshelved.get(key) else panic("the index has just listed it")
     state.shelf.insert(shelf_key(key), entry)
-    state.entries.remove(key)
+    state.unshelved.remove(key)
   }
 
   not keys.is_empty()

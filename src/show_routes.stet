@@ -6,7 +6,7 @@ import server/verbs { Verbs }
 import ./reading
 import ./show { Placing }
 import ./spot { Spot }
-import ./state { database, Entry, EntryKey, State }
+import ./state { Entry, EntryKey, State }
 
 pub fn add_routes(edit router: http.Router<Text>) {
   router.read("GET /seasons/:id/tapes", show_tapes)
@@ -14,32 +14,32 @@ pub fn add_routes(edit router: http.Router<Text>) {
 }
 
 // All that these routes tell of one grower.
-pub data Entrant { grower: Text, plant: Text, tape_cm: Int?, placing: Placing? }
+pub data Listing { grower: Text, plant: Text, tape_cm: Int?, placing: Placing? }
 
-fn Entrant.of(entry: Entry, placing: Placing?) -> Entrant {
+fn Listing.of(entry: Entry, placing: Placing?) -> Listing {
   claim (result.grower, result.plant, result.placing) == (entry.grower, entry.name, placing)
 
   tape_cm = entry.plant.tapes().map(tape => tape.tape_cm).max()
-  Entrant { grower: entry.grower, plant: entry.name, tape_cm, placing }
+  Listing { grower: entry.grower, plant: entry.name, tape_cm, placing }
 }
 
-pub spec fn entrant_rows(state: State, keys: [EntryKey]) -> List<Entrant> {
-  keys.filter_map(key => Entrant.of(try state.entry_row(key), state.placings.row(key)))
+pub spec fn spec_listings(state: State, keys: [EntryKey]) -> List<Listing> {
+  keys.filter_map(key => Listing.of(try state.spec_entry(key), state.placings.row(key)))
 }
 
 // A season's plants are read one at a time, since together they're megabytes.
-fn entrants(state: State, keys: [EntryKey]) -> List<Entrant> {
+fn listings(state: State, keys: [EntryKey]) -> List<Listing> {
   // This says just what it returns, so that secrets.stet can compare two calls.
-  claim identical(result, entrant_rows(state, keys))
+  claim identical(result, spec_listings(state, keys))
   claim result.size == keys.size
   claim every key in keys {
-    state.entry_row(key) is some(entry) and result.has(Entrant.of(entry, state.placings.row(key)))
+    state.spec_entry(key) is some(entry) and result.has(Listing.of(entry, state.placings.row(key)))
   }
 
-  var found = List<Entrant>()
+  var found = List<Listing>()
   for key in keys {
     entry = state.entry(key) else panic("it has just been listed")
-    found.push(Entrant.of(entry, state.placings.get(key)))
+    found.push(Listing.of(entry, state.placings.get(key)))
   }
 
   found
@@ -55,19 +55,19 @@ fn show_tapes(_: Anyone, request: Request, id: Str) -> Response {
 
 pub fn tapes(state: State, id: Str) -> TapesView {
   claim if succeeds {
-    identical(result, list_tapes(entrant_rows(state, state.entered(id))))
+    identical(result, list_tapes(spec_listings(state, state.spec_all_keys(id))))
   }
 
   _ = error.found(state.seasons.get(id))
-  list_tapes(entrants(state, state.all_entered(id)))
+  list_tapes(listings(state, state.all_keys(id)))
 }
 
-fn list_tapes(entered: [Entrant]) -> TapesView {
-  growers = entered.map(entrant => {
-    TapeView { grower: entrant.grower, plant: entrant.plant, tape_cm: entrant.tape_cm }
+fn list_tapes(growers: [Listing]) -> TapesView {
+  rows = growers.map(listing => {
+    TapeView { grower: listing.grower, plant: listing.plant, tape_cm: listing.tape_cm }
   })
 
-  TapesView { growers: growers.sorted_by(row => (-(row.tape_cm else 0), row.grower[..])) }
+  TapesView { growers: rows.sorted_by(row => (-(row.tape_cm else 0), row.grower[..])) }
 }
 
 pub data PlacingView is Json {
@@ -87,38 +87,38 @@ fn show_results(_: Anyone, request: Request, id: Str) -> Response {
 }
 
 // Whether this row of the results is that grower's, with their own place, fruit and weight.
-spec fn PlacingView.is_of(self, entrant: Entrant, placing: Placing) -> Bool {
-  (@grower, @plant, @place) == (entrant.grower, entrant.plant, placing.place)
+spec fn PlacingView.is_of(self, listing: Listing, placing: Placing) -> Bool {
+  (@grower, @plant, @place) == (listing.grower, listing.plant, placing.place)
     and (@at, @tape_cm, @grams)
       == (placing.exhibit.at, placing.exhibit.tape_cm, placing.exhibit.grams)
 }
 
-spec fn ResultsView.has(self, entrant: Entrant) -> Bool {
-  if entrant.placing is some(placed) {
-    any row in @placings { row.is_of(entrant, placed) }
+spec fn ResultsView.has(self, listing: Listing) -> Bool {
+  if listing.placing is some(placed) {
+    any row in @placings { row.is_of(listing, placed) }
   } else {
-    any row in @unplaced { row.grower == entrant.grower and row.plant == entrant.plant }
+    any row in @unplaced { row.grower == listing.grower and row.plant == listing.plant }
   }
 }
 
 pub fn results(state: State, id: Str) -> ResultsView {
   claim succeeds == (state.seasons.row(id) is some(season) and season.is_over())
   claim if succeeds {
-    identical(result, list_results(entrant_rows(state, state.entered(id))))
+    identical(result, list_results(spec_listings(state, state.spec_all_keys(id))))
   }
 
   // Every grower is listed, as the show placed them.
   claim if succeeds {
     every grower: Text {
-      if state.entry_row((grower, id)) is some(entry) {
-        result.has(Entrant.of(entry, state.placings.row((grower, id))))
+      if state.spec_entry((grower, id)) is some(entry) {
+        result.has(Listing.of(entry, state.placings.row((grower, id))))
       }
     }
   }
 
   // There's no other row, and the best come first.
   claim if succeeds {
-    result.placings.size + result.unplaced.size == state.entered(id).size
+    result.placings.size + result.unplaced.size == state.spec_all_keys(id).size
   }
 
   claim if succeeds {
@@ -131,31 +131,31 @@ pub fn results(state: State, id: Str) -> ResultsView {
     fail error.conflict("The weights are secret until show day.", code: "before_show")
   }
 
-  list_results(entrants(state, state.all_entered(id)))
+  list_results(listings(state, state.all_keys(id)))
 }
 
-fn list_results(entered: [Entrant]) -> ResultsView {
-  claim every entrant in entered { result.has(entrant) }
-  claim result.placings.size + result.unplaced.size == entered.size
+fn list_results(growers: [Listing]) -> ResultsView {
+  claim every listing in growers { result.has(listing) }
+  claim result.placings.size + result.unplaced.size == growers.size
   claim every at in 1..result.placings.size {
     result.placings[at - 1].place <= result.placings[at].place
   }
 
   var listed = ResultsView {}
-  for done, entrant in entered {
-    invariant every seen in entered[..done] { listed.has(seen) }
+  for done, listing in growers {
+    invariant every seen in growers[..done] { listed.has(seen) }
 
-    if entrant.placing is some(placing) {
+    if listing.placing is some(placing) {
       listed.placings.push(PlacingView {
         place: placing.place,
-        grower: entrant.grower,
-        plant: entrant.plant,
+        grower: listing.grower,
+        plant: listing.plant,
         at: placing.exhibit.at,
         tape_cm: placing.exhibit.tape_cm,
         grams: placing.exhibit.grams,
       })
     } else {
-      listed.unplaced.push(UnplacedView { grower: entrant.grower, plant: entrant.plant })
+      listed.unplaced.push(UnplacedView { grower: listing.grower, plant: listing.plant })
     }
   }
 

@@ -44,10 +44,10 @@ pub EntryIndexes is store.Indexes<EntryKey, Entry> {
 }
 
 // What grows with the days or with the seasons' growers is on disk. If it filled the memory, no day
-// could be saved. A plant is in `entries` until just after its show, and from then on in `shelf`.
+// could be saved. A plant is in `unshelved` until just after its show, and from then on in `shelf`.
 pub type State {
   pub seasons: store.Table<Text, Season, store.InMemory, SeasonIndexes> = store.Table(),
-  pub entries: store.Table<EntryKey, Entry, store.InMemory, EntryIndexes> = store.Table(),
+  pub unshelved: store.Table<EntryKey, Entry, store.InMemory, EntryIndexes> = store.Table(),
   pub shelf: store.Table<ShelfKey, Entry, store.OnDisk> = store.Table(),
   pub orders: store.Table<DayKey, OrderSheet, store.OnDisk> = store.Table(),
   pub standing: store.Table<EntryKey, Standing, store.OnDisk> = store.Table(),
@@ -56,7 +56,7 @@ pub type State {
   pub placings: store.Table<EntryKey, Placing, store.OnDisk> = store.Table(),
 }
 
-pub State is store.Tables
+pub State is store.Tables { unshelved as "entries" }
 
 pub const database = saved_state.Database<State>.new()
 
@@ -73,64 +73,70 @@ pub fn State.next_day_end(self, after: Moment) -> Moment? {
 
 pub fn State.is_over(self, season_id: Str) -> Bool { @seasons.get(season_id)?.is_over() == true }
 
-// A grower's plant, wherever it's kept.
-pub spec fn State.entry_row(self, key: EntryKey) -> Entry? {
-  if @entries.row(key) is none and @is_over(key.1) {
+// To find plants, use `entry` and `all_keys`, which look in both tables. Whatever has `unshelved`
+// in its name misses a finished season, so it's only for work that ends with the show.
+//
+// Each `spec_` function is what claims use in place of the function that it's named after. It never
+// runs, and it's written out separately so that one slip can't change both.
+
+pub spec fn State.spec_entry(self, key: EntryKey) -> Entry? {
+  if @unshelved.row(key) is none and @is_over(key.1) {
     @shelf.row(shelf_key(key))
   } else {
-    @entries.row(key)
+    @unshelved.row(key)
   }
 }
 
+// A grower's plant, wherever it's kept.
 pub fn State.entry(self, key: EntryKey) -> Entry? {
-  claim result == @entry_row(key)
+  claim result == @spec_entry(key)
 
-  @entries.get(key) else if @is_over(key.1) { @shelf.get(shelf_key(key)) } else { none }
+  @unshelved.get(key) else if @is_over(key.1) { @shelf.get(shelf_key(key)) } else { none }
 }
 
 // The keys of all of a season's plants, wherever they're kept.
-pub fn State.all_entered(self, season_id: Str) -> List<EntryKey> {
+pub fn State.all_keys(self, season_id: Str) -> List<EntryKey> {
   claim every key: EntryKey {
-    result.has(key) == (key.1 == season_id and @entry_row(key) is not none)
+    result.has(key) == (key.1 == season_id and @spec_entry(key) is not none)
   }
 
   claim result.all_distinct(key => key)
 
   // This says just what it returns, so that secrets.stet can compare two calls.
-  claim identical(result, @entered(season_id))
+  claim identical(result, @spec_all_keys(season_id))
 
-  in_memory = @entry_keys(season_id)
+  in_memory = @unshelved_keys(season_id)
   if not @is_over(season_id) { return in_memory }
   keys = @shelf.all().under(season_id).keys()
-  proof same_members_sorted(keys, @shelved_keys(season_id), (a, b) => a < b)
+  proof same_members_sorted(keys, @spec_shelved_keys(season_id), (a, b) => a < b)
   shelved = keys.map(shelf_key)
   prove every key: EntryKey {
     shelved.has(key) == (key.1 == season_id and @shelf.row(shelf_key(key)) is not none)
   }
 
-  unseen = shelved.filter(key => not @entries.has(key))
-  prove identical(unseen, shelved.filter(key => @entries.row(key) is none))
+  unseen = shelved.filter(key => not @unshelved.has(key))
+  prove identical(unseen, shelved.filter(key => @unshelved.row(key) is none))
   in_memory + unseen
 }
 
-pub spec fn State.entered(self, season_id: Str) -> List<EntryKey> {
-  shelved = if @is_over(season_id) { @shelved_keys(season_id).map(shelf_key) } else { [] }
-  @entry_keys(season_id) + shelved.filter(key => @entries.row(key) is none)
+pub spec fn State.spec_all_keys(self, season_id: Str) -> List<EntryKey> {
+  shelved = if @is_over(season_id) { @spec_shelved_keys(season_id).map(shelf_key) } else { [] }
+  @unshelved_keys(season_id) + shelved.filter(key => @unshelved.row(key) is none)
 }
 
-spec fn State.shelved_keys(self, season_id: Str) -> List<ShelfKey> {
+spec fn State.spec_shelved_keys(self, season_id: Str) -> List<ShelfKey> {
   @shelf.entries().map(row => row.0).filter(key => key.0 == season_id)
 }
 
-// The keys of those that haven't been shelved, which until the show is all of them.
-pub fn State.entry_keys(self, season_id: Str) -> List<EntryKey> {
+// The keys of a season's plants that are still in memory, which until the show is all of them.
+pub fn State.unshelved_keys(self, season_id: Str) -> List<EntryKey> {
   claim every key: EntryKey {
-    result.has(key) == (key.1 == season_id and @entries.row(key) is not none)
+    result.has(key) == (key.1 == season_id and @unshelved.row(key) is not none)
   }
 
   claim result.all_distinct(key => key)
 
-  @entries.all_with_key(it => it.season, season_id).keys()
+  @unshelved.all_with_key(it => it.season, season_id).keys()
 }
 
 // One plant's rows from this day on, each with its day.
@@ -155,9 +161,23 @@ pub fn days_from<V: store.Row + Equal + Copy + Owned + store.DiskRow>(
   found
 }
 
-pub spec fn State.orders_for(self, key: DayKey) -> [Order] { @orders.row(key)?.orders else [] }
+// The orders that are waiting for one plant's day.
+pub fn State.orders_for(self, key: DayKey) -> Orders {
+  claim result == @spec_orders_for(key)
 
-pub spec fn State.standing_for(self, key: EntryKey) -> Standing {
+  @orders.get(key)?.orders else []
+}
+
+pub spec fn State.spec_orders_for(self, key: DayKey) -> [Order] { @orders.row(key)?.orders else [] }
+
+// A plant's standing orders, which are empty until its grower leaves some.
+pub fn State.standing_for(self, key: EntryKey) -> Standing {
+  claim result == @spec_standing_for(key)
+
+  @standing.get(key) else Standing {}
+}
+
+pub spec fn State.spec_standing_for(self, key: EntryKey) -> Standing {
   @standing.row(key) else Standing {}
 }
 
@@ -172,10 +192,10 @@ pub spec fn State.is_valid(self) -> Bool {
 // page for any strain, and isn't placed or shelved before the show.
 spec fn State.is_valid_plot(self, key: EntryKey) -> Bool {
   if @shelf.row(shelf_key(key)) is not none {
-    return @is_over(key.1) and @entries.row(key) is none and @hefts.row(key) is not none
+    return @is_over(key.1) and @unshelved.row(key) is none and @hefts.row(key) is not none
   }
 
-  entry = @entries.row(key) else return @hefts.row(key) is none and @placings.row(key) is none
+  entry = @unshelved.row(key) else return @hefts.row(key) is none and @placings.row(key) is none
   season = @seasons.row(key.1) else return false
   vine = entry.plant.vine
   @hefts.row(key) is not none
@@ -193,7 +213,7 @@ pub fn State.remove_member(edit self, edit tx: Tx, _member_id: Str) {
   // A new table won't compile until it's listed here.
   State {
     seasons: _,
-    entries: _,
+    unshelved: _,
     shelf: _,
     orders: _,
     standing: _,
@@ -203,7 +223,7 @@ pub fn State.remove_member(edit self, edit tx: Tx, _member_id: Str) {
   } = self
 
   @clear_shelf(tx.user_id)
-  _ = @entries.remove_range(:under(tx.user_id))
+  _ = @unshelved.remove_range(:under(tx.user_id))
   _ = @orders.remove_range(:under(tx.user_id))
   _ = @standing.remove_range(:under(tx.user_id))
   _ = @diary.remove_range(:under(tx.user_id))
@@ -240,7 +260,7 @@ pub State is saved_state.Stored {
     // A new table won't compile until it's listed here.
     State {
       seasons: _,
-      entries: _,
+      unshelved: _,
       shelf: _,
       orders: _,
       standing: _,

@@ -50,7 +50,7 @@ pub fn check_seasons(before: State, after: State, edit tx: Tx) {
   nobody_left_out = after.seasons.all_changes(before.seasons, (id, _, _) => {
     day = days_done(after, id)
     day == days_done(before, id)
-      or before.entry_keys(id).all(((grower, _)) => after.diary.has((grower, id, day)))
+      or before.unshelved_keys(id).all(((grower, _)) => after.diary.has((grower, id, day)))
   })
 
   tx.guard_rule("every plant lives each day of its season", nobody_left_out)
@@ -62,7 +62,7 @@ pub fn check_seasons(before: State, after: State, edit tx: Tx) {
 fn days_done(state: State, season_id: Str) -> Int { state.seasons.get(season_id)?.days_done else 0 }
 
 pub fn check_plants(before: State, after: State, edit tx: Tx) {
-  only_own_plant = after.entries.all_changes(before.entries, (key, was, now) => {
+  only_own_plant = after.unshelved.all_changes(before.unshelved, (key, was, now) => {
     key.0 == tx.user_id
       or (was is not none and (now is not none or after.shelf.has(shelf_key(key))))
   })
@@ -70,7 +70,7 @@ pub fn check_plants(before: State, after: State, edit tx: Tx) {
   kept_only_own_plant = tx.keeps_rule("only its grower sows or removes a plant", only_own_plant)
   proved require kept_only_own_plant
 
-  only_overnight = after.entries.all_changes(before.entries, ((_, id), was, now) => {
+  only_overnight = after.unshelved.all_changes(before.unshelved, ((_, id), was, now) => {
     was is none or now is none or days_done(after, id) > days_done(before, id)
   })
 
@@ -78,7 +78,7 @@ pub fn check_plants(before: State, after: State, edit tx: Tx) {
   proved require kept_only_overnight
 
   // This looks in the diary as it was saved before the change, where the grower could read it.
-  warned_first = after.entries.all_changes(before.entries, ((grower, id), was, now) => {
+  warned_first = after.unshelved.all_changes(before.unshelved, ((grower, id), was, now) => {
     last_page = before.diary.get((grower, id, days_done(before, id)))
     already_split = split_spots(was)
     split_spots(now).all(spot => already_split.has(spot) or last_page?.warns_of(spot) == true)
@@ -104,8 +104,8 @@ pub fn check_shelf(before: State, after: State, edit tx: Tx) {
     if now is none { return grower == tx.user_id }
     was is none
       and before.is_over(id)
-      and now == before.entries.get((grower, id))
-      and not after.entries.has((grower, id))
+      and now == before.unshelved.get((grower, id))
+      and not after.unshelved.has((grower, id))
   })
 
   kept_shelved_as_shown =

@@ -32,7 +32,7 @@ fn with_season() -> State {
 
 fn sow(edit state: State, grower: Str) {
   state.hefts.put((grower, "s"), Heft.draw())
-  state.entries.put((grower, "s"), Entry {
+  state.unshelved.put((grower, "s"), Entry {
     name: "Big",
     grower,
     sown_on: 1,
@@ -122,12 +122,12 @@ test "only its grower sows or removes a plant" {
   expect broken_rule(before, "ann", state => sow(edit state, "ann")) == ""
   expect broken_rule(before, "bo", state => sow(edit state, "ann")) == rule
   sow(edit before, "ann")
-  expect broken_rule(before, "bo", state => state.entries.remove(("ann", "s"))) == rule
+  expect broken_rule(before, "bo", state => state.unshelved.remove(("ann", "s"))) == rule
 }
 
 test "a plant changes only as a day ends" {
   expect broken_rule(with_ann(), "ann", state => {
-    _ = state.entries.update(("ann", "s"), entry => {
+    _ = state.unshelved.update(("ann", "s"), entry => {
       _ = entry.plant.live(1, winter().known_weather()[0], [])
     })
   }) == "a plant changes only as a day ends"
@@ -147,11 +147,11 @@ fn about_to_split() -> State {
     end_day(edit state)
   }
 
-  state.entries.put(("ann", "s"), Entry { name: "Big", grower: "ann", sown_on: 1, plant })
+  state.unshelved.put(("ann", "s"), Entry { name: "Big", grower: "ann", sown_on: 1, plant })
   loop {
     eve = copy state
     end_day(edit state)
-    if not split_spots(state.entries.get(("ann", "s"))).is_empty() { return eve }
+    if not split_spots(state.unshelved.get(("ann", "s"))).is_empty() { return eve }
   }
 }
 
@@ -243,9 +243,9 @@ fn shelve(edit state: State) {
 test "a plant is shelved as it was shown, until its grower leaves" {
   rule = "a plant is shelved as it was shown, until its grower leaves"
   var before = with_ann()
-  seedling = before.entries.get(("ann", "s")) else panic("it was sown")
+  seedling = before.unshelved.get(("ann", "s")) else panic("it was sown")
   expect broken_rule(before, "", state => {
-    state.entries.remove(("ann", "s"))
+    state.unshelved.remove(("ann", "s"))
     state.shelf.put(("s", "ann"), seedling)
   }) == rule
 
@@ -273,7 +273,7 @@ test "a season that's partly shelved has the same tapes and results" {
   shown = (show_routes.tapes(state, "s"), show_routes.results(state, "s"))
   expect shown.0.growers.size == 130
   for left in [30, 0] {
-    expect shelving.shelve_some(edit state, "s") and state.entries.size() == left
+    expect shelving.shelve_some(edit state, "s") and state.unshelved.size() == left
     expect (show_routes.tapes(state, "s"), show_routes.results(state, "s")) == shown
   }
 }
@@ -289,10 +289,10 @@ test "a grower who leaves takes all of their rows, and nobody else's" {
   after.remove_member(edit tx, "ann")
   saved_state.run_rules(before, after, edit tx)
   expect tx.broken_rule is none and after.orders.size() == 0 and after.diary.size() == season_days
-  expect [after.all_entered("s"), after.hefts.all().keys(), after.placings.all().keys()].all(
+  expect [after.all_keys("s"), after.hefts.all().keys(), after.placings.all().keys()].all(
     keys => keys == [("bo", "s")]
   )
 
-  expect after.entries.size() + after.shelf.size() == 1
+  expect after.unshelved.size() + after.shelf.size() == 1
   expect after.standing.all().keys() == [("bo", "s")]
 }
