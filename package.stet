@@ -14,7 +14,7 @@ limits src/main.stet
   only src/timekeeper may use src/daily.end_or_put_off
   // Readers take turns, so that no crowd can use up the memory that a day needs.
   only src/reading may use saved_state.Database.read, saved_state.read, store.read_state
-  only src/reading, src/shelving, src/timekeeper may use saved_state.Database.state
+  only src/reading, src/shelf, src/timekeeper may use saved_state.Database.state
   // Its numbers can be foretold, and all that this program leaves to chance is secret.
   only deps/otlp may use random.new, random.stream
   nobody may use saved_state.Tx.skip_proof

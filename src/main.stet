@@ -18,7 +18,7 @@ import ./reading
 import ./scales
 import ./season_routes
 import ./secrets
-import ./shelving
+import ./shelf
 import ./show_routes
 import ./state { database, steward_role }
 import ./timekeeper
@@ -33,7 +33,7 @@ fn add_routes(edit router: http.Router<Text>) {
   order_routes.add_routes(edit router)
   show_routes.add_routes(edit router)
   timekeeper.add_job(edit router)
-  shelving.add_job(edit router)
+  shelf.add_job(edit router)
   router.health("/healthz", () => true)
 }
 

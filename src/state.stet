@@ -7,6 +7,7 @@ import ./order { Order, Orders }
 import ./plant { Plant, warns_of_all_strain }
 import ./scales { Heft }
 import ./season { Day, Name, Season, season_days }
+import ./shelf { ShelfKey }
 import ./show { Placing }
 import ./standing { Standing }
 import ./state_rules
@@ -27,12 +28,6 @@ pub type EntryKey = (Text, Text)
 
 // The same, and then a day.
 pub type DayKey = (Text, Text, Int)
-
-// A season's id, and then a member's. A proof can list a season's rows on disk only by their keys.
-pub type ShelfKey = (Text, Text)
-
-// This also turns it back.
-pub fn shelf_key(key: EntryKey) -> ShelfKey { (key.1, key.0) }
 
 // The orders that are waiting for one day.
 pub data OrderSheet { orders: Orders }
@@ -81,7 +76,7 @@ pub fn State.is_over(self, season_id: Str) -> Bool { @seasons.get(season_id)?.is
 
 pub spec fn State.spec_entry(self, key: EntryKey) -> Entry? {
   if @unshelved.row(key) is none and @is_over(key.1) {
-    @shelf.row(shelf_key(key))
+    shelf.spec_get(self, key)
   } else {
     @unshelved.row(key)
   }
@@ -91,7 +86,7 @@ pub spec fn State.spec_entry(self, key: EntryKey) -> Entry? {
 pub fn State.entry(self, key: EntryKey) -> Entry? {
   claim result == @spec_entry(key)
 
-  @unshelved.get(key) else if @is_over(key.1) { @shelf.get(shelf_key(key)) } else { none }
+  @unshelved.get(key) else if @is_over(key.1) { shelf.get(self, key) } else { none }
 }
 
 // The keys of all of a season's plants, wherever they're kept.
@@ -107,25 +102,15 @@ pub fn State.all_keys(self, season_id: Str) -> List<EntryKey> {
 
   in_memory = @unshelved_keys(season_id)
   if not @is_over(season_id) { return in_memory }
-  keys = @shelf.all().under(season_id).keys()
-  proof same_members_sorted(keys, @spec_shelved_keys(season_id), (a, b) => a < b)
-  shelved = keys.map(shelf_key)
-  prove every key: EntryKey {
-    shelved.has(key) == (key.1 == season_id and @shelf.row(shelf_key(key)) is not none)
-  }
-
+  shelved = shelf.keys(self, season_id)
   unseen = shelved.filter(key => not @unshelved.has(key))
   prove identical(unseen, shelved.filter(key => @unshelved.row(key) is none))
   in_memory + unseen
 }
 
 pub spec fn State.spec_all_keys(self, season_id: Str) -> List<EntryKey> {
-  shelved = if @is_over(season_id) { @spec_shelved_keys(season_id).map(shelf_key) } else { [] }
+  shelved = if @is_over(season_id) { shelf.spec_keys(self, season_id) } else { [] }
   @unshelved_keys(season_id) + shelved.filter(key => @unshelved.row(key) is none)
-}
-
-spec fn State.spec_shelved_keys(self, season_id: Str) -> List<ShelfKey> {
-  @shelf.entries().map(row => row.0).filter(key => key.0 == season_id)
 }
 
 // The keys of a season's plants that are still in memory, which until the show is all of them.
@@ -191,7 +176,7 @@ pub spec fn State.is_valid(self) -> Bool {
 // A plant has a season and a heft, is within the bounds for its days, has a warning on its last
 // page for any strain, and isn't placed or shelved before the show.
 spec fn State.is_valid_plot(self, key: EntryKey) -> Bool {
-  if @shelf.row(shelf_key(key)) is not none {
+  if shelf.spec_get(self, key) is not none {
     return @is_over(key.1) and @unshelved.row(key) is none and @hefts.row(key) is not none
   }
 
@@ -222,35 +207,13 @@ pub fn State.remove_member(edit self, edit tx: Tx, _member_id: Str) {
     placings: _,
   } = self
 
-  @clear_shelf(tx.user_id)
+  shelf.remove_grower(edit self, tx.user_id)
   _ = @unshelved.remove_range(:under(tx.user_id))
   _ = @orders.remove_range(:under(tx.user_id))
   _ = @standing.remove_range(:under(tx.user_id))
   _ = @diary.remove_range(:under(tx.user_id))
   _ = @hefts.remove_range(:under(tx.user_id))
   _ = @placings.remove_range(:under(tx.user_id))
-}
-
-fn State.clear_shelf(edit self, grower: Str) {
-  claim identical(self, State { ..old self, shelf: @shelf })
-  claim every key: ShelfKey {
-    @shelf.row(key)
-      == if key.1 == grower and @seasons.row(key.0) is not none {
-        none
-      } else {
-        (old self).shelf.row(key)
-      }
-  }
-
-  ids = @seasons.keys_in(:all)
-  for done, id in ids {
-    invariant every key: ShelfKey {
-      @shelf.row(key)
-        == if key.1 == grower and ids[..done].has(key.0) { none } else { (old self).shelf.row(key) }
-    }
-
-    @shelf.remove((id, grower))
-  }
 }
 
 pub State is saved_state.Stored {

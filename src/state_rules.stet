@@ -2,8 +2,9 @@
 // one is broken, nothing is saved. A `proved require` says that no route or job can break it.
 import server/saved_state { Tx }
 import ./season { Day, season_days }
+import ./shelf
 import ./spot { Spot }
-import ./state { Entry, shelf_key, State, steward_role }
+import ./state { Entry, State, steward_role }
 
 pub fn check_seasons(before: State, after: State, edit tx: Tx) {
   opened_by_steward = after.seasons.all_changes(before.seasons, (_, was, _) => {
@@ -63,8 +64,7 @@ fn days_done(state: State, season_id: Str) -> Int { state.seasons.get(season_id)
 
 pub fn check_plants(before: State, after: State, edit tx: Tx) {
   only_own_plant = after.unshelved.all_changes(before.unshelved, (key, was, now) => {
-    key.0 == tx.user_id
-      or (was is not none and (now is not none or after.shelf.has(shelf_key(key))))
+    key.0 == tx.user_id or (was is not none and (now is not none or shelf.has(after, key)))
   })
 
   kept_only_own_plant = tx.keeps_rule("only its grower sows or removes a plant", only_own_plant)

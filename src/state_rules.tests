@@ -7,7 +7,7 @@ import ./plant { Plant }
 import ./samples { water }
 import ./scales { Heft }
 import ./season { Season }
-import ./shelving
+import ./shelf
 import ./show { Exhibit, Placing }
 import ./show_routes
 import ./standing { Standing }
@@ -237,7 +237,7 @@ test "results are written on show day, and never changed" {
 }
 
 fn shelve(edit state: State) {
-  while shelving.shelve_some(edit state, "s") {}
+  while shelf.shelve_some(edit state, "s") {}
 }
 
 test "a plant is shelved as it was shown, until its grower leaves" {
@@ -273,7 +273,7 @@ test "a season that's partly shelved has the same tapes and results" {
   shown = (show_routes.tapes(state, "s"), show_routes.results(state, "s"))
   expect shown.0.growers.size == 130
   for left in [30, 0] {
-    expect shelving.shelve_some(edit state, "s") and state.unshelved.size() == left
+    expect shelf.shelve_some(edit state, "s") and state.unshelved.size() == left
     expect (show_routes.tapes(state, "s"), show_routes.results(state, "s")) == shown
   }
 }
