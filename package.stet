@@ -8,7 +8,8 @@ limits src/main.stet
   may edit ($DATA or data) including $MORE_DATA
   // Only the show looks at a seed's heft, and only the daily job holds the show.
   only src/show may use src/scales.stet except src/scales.Heft.draw
-  only src/daily may use src/show.stet
+  only src/show_day may use src/show.stet
+  only src/daily may use src/show_day.stet
   // No request can hurry a season, or hold it up.
   only src/daily may use src/season.Season.end_day, src/season.Season.put_off
   only src/timekeeper may use src/daily.end_or_put_off

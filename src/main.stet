@@ -19,12 +19,13 @@ import ./scales
 import ./season_routes
 import ./secrets
 import ./shelf
+import ./show_day
 import ./show_routes
 import ./state { database, steward_role }
 import ./timekeeper
 
 // No route or job learns a true weight but by holding the show, which needs its season to be over.
-claim never uses scales.Heft.weigh except [daily.hold_show]
+claim never uses scales.Heft.weigh except [show_day.hold_show]
 
 fn add_routes(edit router: http.Router<Text>) {
   accounts.add_routes(edit router)
