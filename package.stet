@@ -11,8 +11,9 @@ limits src/main.stet
   only src/show_day may use src/show.stet
   only src/daily may use src/show_day.stet
   // No request can hurry a season, or hold it up.
-  only src/daily may use src/season.Season.end_day, src/season.Season.put_off
-  only src/timekeeper may use src/daily.end_or_put_off
+  only src/daily may use src/season.Season.end_day
+  only src/trouble may use src/daily.end_day, src/season.Season.put_off
+  only src/timekeeper may use src/trouble.end_or_put_off
   // Readers take turns, so that no crowd can use up the memory that a day needs.
   only src/reading may use saved_state.Database.read, saved_state.read, store.read_state
   only src/reading, src/shelf, src/timekeeper may use saved_state.Database.state

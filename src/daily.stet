@@ -1,4 +1,5 @@
-// Works out each day of a season as it ends.
+// Works out a season's day as it ends, by growing each plant and adding a page to its diary.
+// trouble.stet decides when that is.
 import server/saved_state { Tx }
 import server/store
 import ./diary { Page }
@@ -8,57 +9,8 @@ import ./plant { Plant, balances, obeys, splits_only_from_strain, warns_of_all_s
 import ./season { Day }
 import ./show_day
 import ./standing { Standing }
-import ./state { database, DayKey, EntryKey, State }
+import ./state { DayKey, EntryKey, State }
 import ./weather { Weather }
-
-// What kept growers from reading their diaries or leaving orders. `troubled_until` is the end of
-// the last pause, and `is_recovering` says that this change is the first that can be saved again.
-pub data Uptime { started_at: Moment, troubled_until: Moment, is_recovering: Bool }
-
-pub type Outcome = ended | waits
-
-// A day that falls due during trouble, or soon after the server starts, is put off until growers
-// have had time to act.
-pub fn end_or_put_off(edit state: State, edit tx: Tx, season_id: Str, uptime: Uptime) -> Outcome {
-  // A day that's due ends, unless that's too soon after the start or after trouble.
-  claim (old state).seasons.row(season_id) is some(was)
-    and state.seasons.row(season_id) is some(now)
-    and (now.days_done > was.days_done) == (result is :ended)
-    and (result is :ended)
-      == (was.is_due(tx.now)
-        and tx.now >= uptime.started_at + was.reading_time()
-        and not uptime.is_recovering
-        and (was.day_ends_at > uptime.troubled_until
-          or tx.now >= uptime.troubled_until + was.reading_time()))
-
-  // One that's put off gets all of its time, and no more.
-  claim if result is :waits
-      and (old state).seasons.row(season_id) is some(was)
-      and was.is_due(tx.now) {
-    state.seasons.row(season_id) is some(now)
-      and (not uptime.is_recovering or now.day_ends_at >= tx.now + was.reading_time())
-      and (was.day_ends_at > uptime.troubled_until
-        or now.day_ends_at >= uptime.troubled_until + was.reading_time())
-      and now.day_ends_at
-        <= max(tx.now, max(uptime.started_at, uptime.troubled_until)) + was.reading_time()
-  }
-
-  var season = state.seasons.get(season_id) else panic("a season that's due is there")
-  if not season.is_due(tx.now) { return :waits }
-  var up_since = uptime.started_at
-  if season.day_ends_at <= uptime.troubled_until { up_since = max(up_since, uptime.troubled_until) }
-  if uptime.is_recovering { up_since = max(up_since, tx.now) }
-
-  read_by = up_since + season.reading_time()
-  if tx.now >= read_by {
-    end_day(edit state, edit tx, season_id)
-    return :ended
-  }
-
-  season.put_off(read_by)
-  state.seasons.put(season_id, season)
-  :waits
-}
 
 // All of a season's plants live the day in one change, so none is ever ahead of another.
 pub fn end_day(edit state: State, edit tx: Tx, season_id: Str) {

@@ -76,7 +76,7 @@ fn Season.shortest_day(self) -> Duration { @day_length() / 2 }
 
 // How long a day waits after a restart, a pause or a failure to save, so that the last page can be
 // read and acted on. It's an hour at most, or frequent restarts would stall a season of long days.
-pub fn Season.reading_time(self) -> Duration {
+pub fn Season.time_to_act(self) -> Duration {
   claim result == min(Duration.from_seconds(@day_seconds) / 2, 1h)
 
   min(@shortest_day(), 1h)

@@ -36,7 +36,7 @@ pub fn check_seasons(before: State, after: State, edit tx: Tx) {
     tx.keeps_rule("a season keeps its calendar and its weather", stays_as_opened)
   proved require kept_stays_as_opened
 
-  time_to_read = after.seasons.all_changes(before.seasons, (_, was, now) => {
+  lasts_half_its_length = after.seasons.all_changes(before.seasons, (_, was, now) => {
     season = now else return true
     if was is some(earlier) and earlier.days_done == season.days_done {
       return season.day_ends_at >= earlier.day_ends_at
@@ -45,8 +45,9 @@ pub fn check_seasons(before: State, after: State, edit tx: Tx) {
     season.is_over() or season.day_ends_at >= tx.now + Duration.from_seconds(season.day_seconds) / 2
   })
 
-  kept_time_to_read = tx.keeps_rule("a day lasts at least half its length", time_to_read)
-  proved require kept_time_to_read
+  kept_lasts_half_its_length =
+    tx.keeps_rule("a day lasts at least half its length", lasts_half_its_length)
+  proved require kept_lasts_half_its_length
 
   nobody_left_out = after.seasons.all_changes(before.seasons, (id, _, _) => {
     day = days_done(after, id)

@@ -1,45 +1,52 @@
 // The job that ends each day as it falls due. It watches the clock itself, since `jobs.when_due`
-// can't tell a step whether it's late because of a pause, a save that failed or a busy server.
+// can't tell a step whether it's late because of a pause, a failed save or a busy server.
+// trouble.stet says what each kind of trouble is, and what it does to a day.
 import tasks
 import server/http
 import server/rules
-import ./daily { Outcome, Uptime }
 import ./state { database }
+import ./trouble { Outcome, Trouble, end_or_put_off }
 
 pub fn add_job(edit router: http.Router<Text>) { router.background(keep_time) }
 
 // It looks at the clock at least this often.
 const tick = 500ms
 
-// Anything that holds it up for longer than this is trouble.
+// A delay of up to this long isn't trouble.
 const ignored_delay = 2s
 
-// The trouble that the job has seen.
+// The trouble that the job has seen, from which it makes each season's `Trouble`.
 type Watch {
   started_at: Moment,
   looked_at: Moment,
-  paused_until: Moment,
+  pause_ended_at: Moment,
 
-  // When the last slow change ended. That may have been a pause or a disk that hung, but also just
-  // a busy server. So it puts off each day only once, and `excused` has the seasons where it has.
-  stalled_until: Moment,
-  excused: Set<Text> = Set(),
+  // A slow save may have been a pause or a disk that hung, but also just a busy server. So a day
+  // waits only once for that reason, and the set has the seasons whose day already has.
+  slow_save_ended_at: Moment,
+  waited_for_slow_save: Set<Text> = Set(),
 
-  // The seasons whose last change couldn't be saved.
-  unsaved: Set<Text> = Set(),
+  // The seasons whose last save failed.
+  failed_saves: Set<Text> = Set(),
 }
 
-// Returns whether the job has been held up since it last looked.
-fn Watch.look(edit self) -> Bool {
+// Looks at the clock, and returns whether there has been a delay since the last look.
+fn Watch.notice_delay(edit self) -> Bool {
   earlier = replace(edit @looked_at, Clock.now())
   @looked_at - earlier > ignored_delay
 }
 
 fn keep_time() {
   now = Clock.now()
-  var watch = Watch { started_at: now, looked_at: now, paused_until: now, stalled_until: now }
+  var watch = Watch {
+    started_at: now,
+    looked_at: now,
+    pause_ended_at: now,
+    slow_save_ended_at: now,
+  }
+
   while not http.is_stopping() and not tasks.is_canceled() {
-    if watch.look() { watch.paused_until = watch.looked_at }
+    if watch.notice_delay() { watch.pause_ended_at = watch.looked_at }
 
     // A change's time is rounded down to the millisecond.
     due_by = watch.looked_at - 1ms
@@ -51,36 +58,37 @@ fn keep_time() {
 
 // These were all due before any of them is tried, so one that's slow doesn't put off the others.
 fn Watch.try_days(edit self, due: [(Text, Moment)]) {
-  stalled_until = @stalled_until
-  failed_before = replace(edit @unsaved, Set())
+  slow_save_ended_at = @slow_save_ended_at
+  failed_saves = replace(edit @failed_saves, Set())
   for (id, due_at) in due {
     if http.is_stopping() { return }
-    is_stall = @paused_until < due_at <= stalled_until and not @excused.has(id)
-    uptime = Uptime {
+    waits_for_slow_save =
+      @pause_ended_at < due_at <= slow_save_ended_at and not @waited_for_slow_save.has(id)
+    trouble = Trouble {
       started_at: @started_at,
-      troubled_until: if is_stall { stalled_until } else { @paused_until },
-      is_recovering: failed_before.has(id),
+      delay_ended_at: if waits_for_slow_save { slow_save_ended_at } else { @pause_ended_at },
+      has_failed_save: failed_saves.has(id),
     }
 
-    match try_day(id, uptime) {
-      some(:ended) => _ = @excused.swap_remove(id)
-      some(:waits) => if is_stall { @excused.add(id) }
-      none => @unsaved.add(id)
+    match try_day(id, trouble) {
+      some(:ended) => _ = @waited_for_slow_save.swap_remove(id)
+      some(:put_off | :not_due) => if waits_for_slow_save { @waited_for_slow_save.add(id) }
+      none => @failed_saves.add(id)
     }
 
-    if @look() { @stalled_until = @looked_at }
+    if @notice_delay() { @slow_save_ended_at = @looked_at }
   }
 }
 
-// Returns none if the season's change can't be saved. Whatever happens, the other seasons go on.
-fn try_day(id: Str, uptime: Uptime) -> Outcome? {
+// Returns none if the save fails. Whatever happens, the other seasons go on.
+fn try_day(id: Str, trouble: Trouble) -> Outcome? {
   tasks.isolated(() => {
     database.change(
       rules.no_caller(),
-      (state, tx) => daily.end_or_put_off(edit state, edit tx, id, uptime),
+      (state, tx) => end_or_put_off(edit state, edit tx, id, trouble),
     )
   }) catch failure {
-    if not uptime.is_recovering { Log.line("season {id} is stuck: {failure}") }
+    if not trouble.has_failed_save { Log.line("season {id} is stuck: {failure}") }
     none
   }
 }
