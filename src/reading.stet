@@ -25,20 +25,25 @@ pub fn reply<T: Reply + Copy + Owned>(
 ) -> Response {
   is_in_crowd = not Turns.is_idle()
   semaphore.with_permit(Turns, longest_wait, () => {
-    if is_in_crowd and is_a_day_due() { _ = tasks.sleep(crowd_pace) }
+    if is_in_crowd and database.state().has_season_due(Clock.now()) { _ = tasks.sleep(crowd_pace) }
     database.read(request, state => look(state).respond())
   }) catch tasks.CancelReason(_) {
     fail error.unavailable("too many callers are waiting to read")
   }
 }
 
-fn is_a_day_due() -> Bool {
-  database.state().seasons.all_by(it => it.day_ends).through(Clock.now()).limit(1).count() > 0
-}
+// Large replies that haven't been taken may fill one part in this many of the memory.
+const untaken_reply_divisor = 32
+
+const connections_per_megabyte = 3
 
 // Replies that haven't been taken, and callers who are waiting, use memory outside any turn. The
 // library would let them have a third of it, which leaves too little for the largest season's day.
 pub fn with_room_for_a_day(take config: http.Config) -> http.Config {
   megabytes = (runtime.read(:memory_limit) else return config) >> 20
-  http.Config { ..config, max_body_memory: (megabytes << 20) / 32, max_connections: 3 * megabytes }
+  http.Config {
+    ..config,
+    max_body_memory: (megabytes << 20) / untaken_reply_divisor,
+    max_connections: connections_per_megabyte * megabytes,
+  }
 }

@@ -62,6 +62,11 @@ pub fn State.seasons_due(self, by: Moment) -> List<(Text, Moment)> {
   @seasons.all_by(it => it.day_ends).through(by).map(row => (row.key(), row.value().day_ends_at))
 }
 
+// Whether `seasons_due` has any. This stops at the first, since each reader in a crowd asks.
+pub fn State.has_season_due(self, by: Moment) -> Bool {
+  @seasons.all_by(it => it.day_ends).through(by).limit(1).count() > 0
+}
+
 pub fn State.next_day_end(self, after: Moment) -> Moment? {
   @seasons.all_by(it => it.day_ends).after(after).limit(1).values().first()?.day_ends_at
 }
