@@ -11,9 +11,10 @@ import server/members
 import server/saved_state
 import server/saved_state_disk
 import ./accounts
-import ./daily
+import ./diary_routes
 import ./order_routes
 import ./plot_routes
+import ./preview_routes
 import ./reading
 import ./scales
 import ./season_routes
@@ -31,6 +32,8 @@ fn add_routes(edit router: http.Router<Text>) {
   accounts.add_routes(edit router)
   season_routes.add_routes(edit router)
   plot_routes.add_routes(edit router)
+  diary_routes.add_routes(edit router)
+  preview_routes.add_routes(edit router)
   order_routes.add_routes(edit router)
   show_routes.add_routes(edit router)
   timekeeper.add_job(edit router)

@@ -6,8 +6,8 @@ import server/http { Request, Response, SignedIn }
 import server/rules
 import server/verbs { Verbs }
 import ./order { Orders }
-import ./plot_routes { own_entry, today_or_refuse }
 import ./reading
+import ./refusals { own_entry, today_or_refuse }
 import ./season { Day }
 import ./standing { Standing }
 import ./state { database, days_from, OrderSheet, State }

@@ -1,9 +1,11 @@
 // Proves that no reply gives away a seed's heft or the weather beyond the forecast, by a value, an
 // order or a refusal. Nothing calls this code. Add each new route to it.
+import ./diary_routes
 import ./foresight
 import ./order { Orders }
 import ./order_routes
-import ./plot_routes { DaysAhead }
+import ./plot_routes
+import ./preview_routes { DaysAhead }
 import ./season { Day, Name }
 import ./season_routes
 import ./show_routes
@@ -109,7 +111,7 @@ pub fn diary(edit one: State, edit other: State, grower: Str, id: Str, from: Day
   proved require differ_only_in_secrets(one, other)
   claim result
 
-  same(edit one, edit other, state => plot_routes.own_diary(state, grower, id, from))
+  same(edit one, edit other, state => diary_routes.own_diary(state, grower, id, from))
 }
 
 pub fn preview(
@@ -128,7 +130,7 @@ pub fn preview(
     foresight.depends_on_nothing_else(one, other, (grower, id), day)
   }
 
-  same(edit one, edit other, state => plot_routes.own_preview(state, grower, id, days))
+  same(edit one, edit other, state => preview_routes.own_preview(state, grower, id, days))
 }
 
 // This makes its two calls itself, since the proof isn't found through `same`.

@@ -1,3 +1,4 @@
+import ./plant { Plant }
 import ./samples { mild, water }
 
 test "the pages tell of a waterlogged plot, and then of wilting leaves" {
