@@ -73,10 +73,8 @@ pub fn Joint.water_supply(self) -> Size { @roots * 100 / roots_per_leaf }
 // A leaf takes five days to open, and fades after sixty.
 fn Joint.vigour(self) -> Percent { max(min(20 * (@age + 1), min(190 - @age * 3 / 2, 100)), 20) }
 
-// A tip that reaches the edge of the plot makes no more leaves, but it goes on drawing sugar.
-pub fn Joint.is_overrunning(self) -> Bool { @has_tip and @next_spots().is_empty() }
-
-// Where the tip grows to. A new joint on the main vine starts its side vine at once.
+// Where the tip grows to. A new joint on the main vine starts its side vine at once. A tip at the
+// edge of the plot has nowhere to go, but it goes on drawing sugar.
 fn Joint.next_spots(self) -> List<Spot> {
   Spot { main, side } = @spot
   if side > 0 {

@@ -33,9 +33,15 @@ test "a main tip builds two joints, once it has paid for both" {
   expect not joint.has_tip
 }
 
+test "a tip has nowhere to grow just where standing orders would pinch it" {
+  for at in spot.plot {
+    expect Joint.sprouted(at).next_spots().is_empty() == at.is_at_edge()
+  }
+}
+
 test "a tip at the edge of the plot wastes sugar until it's pinched" {
   var joint = Joint { ..joint_at(5, 4), shoot: 100_000 }
-  expect joint.sprout().is_empty() and joint.is_overrunning()
+  expect joint.sprout().is_empty() and joint.has_tip and joint.next_spots().is_empty()
   expect joint.tend(:pinch) is none and joint.demand(perfect).total() == 0
   expect joint.tend(:pinch) == :no_tip
 }

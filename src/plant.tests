@@ -26,7 +26,7 @@ fn tidy_up(plant: Plant) -> List<Order> {
   for joint in plant.vine.joints() {
     if joint.spot == at("m9") { continue }
     place = Place { at: joint.spot }
-    if joint.is_overrunning() { orders.push(:pinch(place)) }
+    if joint.has_tip and joint.spot.is_at_edge() { orders.push(:pinch(place)) }
     if joint.fruit?.fate == :sound { orders.push(:remove(place)) }
     if joint.spot.side == 0 and not joint.is_rooted { orders.push(:bury(place)) }
   }

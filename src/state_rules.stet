@@ -1,5 +1,12 @@
 // The rules that every change to the stored data has to pass, whichever route or job made it. If
 // one is broken, nothing is saved. A `proved require` says that no route or job can break it.
+//
+// A rule is written in one of two ways, and both check it at every change:
+// - `keeps_rule`, and then `proved require`, if it can be proved from any stored data at all.
+// - `guard_rule`, and then `proved require if before.is_valid()`, if the proof needs the data to
+//   have been sound. `if not tx.skips_proof` spells out what `keeps_rule` allows for by itself: it
+//   leaves out of the proof the tests that break a rule on purpose. No route or job can skip a
+//   proof, since package.stet forbids it.
 import server/saved_state { Tx }
 import ./season { Day, season_days }
 import ./shelf
@@ -55,10 +62,8 @@ pub fn check_seasons(before: State, after: State, edit tx: Tx) {
       or before.unshelved_keys(id).all(((grower, _)) => after.diary.has((grower, id, day)))
   })
 
-  tx.guard_rule("every plant lives each day of its season", nobody_left_out)
-  if not tx.skips_proof {
-    proved require if before.is_valid() { nobody_left_out }
-  }
+  kept_nobody_left_out = tx.keeps_rule("every plant lives each day of its season", nobody_left_out)
+  proved require kept_nobody_left_out
 }
 
 fn days_done(state: State, season_id: Str) -> Int { state.seasons.get(season_id)?.days_done else 0 }
@@ -85,6 +90,7 @@ pub fn check_plants(before: State, after: State, edit tx: Tx) {
     split_spots(now).all(spot => already_split.has(spot) or last_page?.warns_of(spot) == true)
   })
 
+  // The proof needs to know that the last page warned of any strain, as it does in sound data.
   tx.guard_rule("a fruit splits only after a warning in the diary", warned_first)
   if not tx.skips_proof {
     proved require if before.is_valid() { warned_first }
@@ -162,6 +168,7 @@ pub fn check_show(before: State, after: State, edit tx: Tx) {
     (before.entry(key) is none) != (after.entry(key) is none)
   })
 
+  // The proof needs to know that each heft has a plant, as it does in sound data.
   tx.guard_rule("a seed's heft is fixed when it's sown", heft_is_fixed)
   if not tx.skips_proof {
     proved require if before.is_valid() { heft_is_fixed }
