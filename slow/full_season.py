@@ -9,7 +9,9 @@ memory used.
 import datetime, os, sys, tempfile, time
 
 sys.path.append(os.path.join(os.path.dirname(__file__), "../test"))
-from harness import PLOTS, Server, open_largest_season
+from client import Client
+from process import Server
+from seasons import PLOTS, open_largest_season
 
 
 def timed(label, work):
@@ -19,10 +21,10 @@ def timed(label, work):
     return result
 
 
-def play(server):
-    call = server.call
-    tokens = timed("sign-ups", lambda: [server.join(number) for number in range(PLOTS + 1)])
-    season, opened = open_largest_season(server, tokens[:PLOTS])
+def play(client):
+    call = client.call
+    tokens = timed("sign-ups", lambda: [client.join(number) for number in range(PLOTS + 1)])
+    season, opened = open_largest_season(client, tokens[:PLOTS])
     refusal = call("POST", f"{season}/plant", {"name": "Late"}, tokens[PLOTS], 409)
     assert refusal["error"] == "season_full"
 
@@ -57,7 +59,7 @@ def play(server):
 
 with tempfile.TemporaryDirectory() as data:
     with Server(sys.argv[1], data) as server:
-        season, results = play(server)
+        season, results = play(Client(server))
         print(server.peak_memory())
     with timed("restart", lambda: Server(sys.argv[1], data)) as server:
-        assert server.call("GET", f"{season}/results") == results
+        assert Client(server).call("GET", f"{season}/results") == results
