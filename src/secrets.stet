@@ -124,6 +124,7 @@ pub fn preview(
   proved require differ_only_in_secrets(one, other)
   claim result
 
+  // A preview is made from the plant, its orders and the forecast, which are the same in both.
   prove every day: Int {
     foresight.foreseen(one, (grower, id), day) == foresight.foreseen(other, (grower, id), day)
   } by {

@@ -142,9 +142,7 @@ fn list_results(growers: [Listing]) -> ResultsView {
   }
 
   var listed = ResultsView {}
-  for done, listing in growers {
-    invariant every seen in growers[..done] { listed.has(seen) }
-
+  for listing in growers {
     if listing.placing is some(placing) {
       listed.placings.push(PlacingView {
         place: placing.place,

@@ -51,6 +51,7 @@ pub type State {
   pub placings: store.Table<EntryKey, Placing, store.OnDisk> = store.Table(),
 }
 
+// The table is still saved under its first name, so that earlier builds' data opens.
 pub State is store.Tables { unshelved as "entries" }
 
 pub const database = saved_state.Database<State>.new()
@@ -76,8 +77,8 @@ pub fn State.is_over(self, season_id: Str) -> Bool { @seasons.get(season_id)?.is
 // To find plants, use `entry` and `all_keys`, which look in both tables. Whatever has `unshelved`
 // in its name misses a finished season, so it's only for work that ends with the show.
 //
-// Each `spec_` function is what claims use in place of the function that it's named after. It never
-// runs, and it's written out separately so that one slip can't change both.
+// Each `spec_` function is only for proofs, which use it in place of the function that it's named
+// after. Don't merge the two, or one slip could change both.
 
 pub spec fn State.spec_entry(self, key: EntryKey) -> Entry? {
   if @unshelved.row(key) is none and @is_over(key.1) {
