@@ -26,8 +26,8 @@
 - One person with many accounts can grow many plants, or take every plot.
 - A grower may sow until the last day ends, and has only the days that are left. There's no second
   seed, and the steward may enter like anyone else.
-- Growers' plants' names are public, along with their own. A grower's name may be an e-mail address, or
-  look just like another's.
+- Growers' names and their plants' names are public. A grower's name may be an e-mail address, or look
+  just like another's.
 - Leaving orders or standing orders ignores an `idempotency-key` header, so the last to arrive counts,
   on every day that hasn't been worked out.
 - Only the order `cut` cuts a stem.
